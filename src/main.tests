@@ -1,0 +1,17 @@
+// These tests run the real server on a simulated network, disk and clock.
+import server/scenarios { anonymous }
+
+with scenarios
+
+fn with_server(scene: fn()) { scenarios.run(main, scene) }
+
+test "a new survey has every category, and no weighings" {
+  with_server(() => {
+    reply = anonymous().get("/categories")
+    for at, name in ["adult_male", "adult_female", "child", "carry_on_bag"] {
+      expect reply.text_at("categories.{at}.category") == name
+      expect reply.int_at("categories.{at}.count") == 0
+      expect reply.json_at("categories.{at}.mean_kg") == "null"
+    }
+  })
+}

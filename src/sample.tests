@@ -1,0 +1,16 @@
+fn sample_of(masses: [Tenths]) -> Sample {
+  var sample = Sample {}
+  for mass in masses { sample = sample.adding(mass) }
+  sample
+}
+
+test "the mean is shown to the nearest hundredth of a kilogram" {
+  expect sample_of([]).mean_kg() is none
+  expect sample_of([800, 800, 801]).mean_kg() == 80.03
+  expect sample_of([800, 801, 801]).mean_kg() == 80.07
+}
+
+test "a full sample takes no more" {
+  full = Sample { count: max_count, sum: max_count, sum_of_squares: max_count }
+  expect full.adding(1) fails SampleFull {}
+}
