@@ -15,3 +15,13 @@ test "a new survey has every category, and no weighings" {
     }
   })
 }
+
+test "a category with no weighings is refused a standard mass" {
+  with_server(() => {
+    refusal = anonymous().get("/categories/child/standard-mass")
+    expect refusal.status() == 409 and refusal.text_at("error") == "sample_too_small"
+    expect refusal.int_at("still_needed") == 30
+    expect anonymous().get("/categories").json_at("categories.2.standard_mass_kg") == "null"
+    expect anonymous().get("/categories/pilot/standard-mass").status() == 404
+  })
+}

@@ -1,18 +1,46 @@
 // The routes that report each category's figures.
+import error
 import json { Json }
 import server/http { Anyone, Request }
 import server/verbs { Verbs }
 import ./category { Category }
 import ./sample { MeanKg, Sample }
+import ./standard_mass
 import ./state { database, State }
 
-pub fn add_routes(edit router: http.Router<()>) { router.read("GET /categories", list) }
+pub fn add_routes(edit router: http.Router<()>) {
+  router.read("GET /categories", list)
+  router.read("GET /categories/:name/standard-mass", show_standard_mass)
+}
 
-pub data Figures { category: Category, count: Int, mean_kg: MeanKg? }
+pub data Figures {
+  category: Category,
+  count: Int,
+  mean_kg: MeanKg?,
+  required: Int,
+  still_needed: Int,
+  standard_mass_kg: Int?,  // none while it's refused
+}
+
 pub Figures is Json { writes_null = true }
 
+// The JSON, the sheet and the dashboard all show these figures, and work out none of their own.
 fn figures_of(category: Category, sample: Sample) -> Figures {
-  Figures { category, count: sample.count, mean_kg: sample.mean_kg() }
+  claim result.category == category and result.count == sample.count
+  claim match standard_mass.verdict(sample) {
+    :published(kg) => result.standard_mass_kg == kg and result.still_needed == 0
+    :refused(more) => result.standard_mass_kg is none and result.still_needed == more
+  }
+
+  verdict = standard_mass.verdict(sample)
+  Figures {
+    category,
+    count: sample.count,
+    mean_kg: sample.mean_kg(),
+    required: standard_mass.required_size(sample),
+    still_needed: if verdict is :refused(more) { more } else { 0 },
+    standard_mass_kg: if verdict is :published(kg) { some(kg) } else { none },
+  }
 }
 
 pub fn all_figures(state: State) -> List<Figures> {
@@ -23,4 +51,24 @@ data Categories is Json { categories: List<Figures> }
 
 fn list(_: Anyone, request: Request) -> Categories {
   Categories { categories: database.read(request, state => all_figures(state)) }
+}
+
+data Published is Json { category: Category, standard_mass_kg: Int }
+data Refusal is Json { error: Text, message: Text, still_needed: Int }
+
+// A refusal has a status of its own, so that a program which loads the mass can't overlook it.
+fn show_standard_mass(_: Anyone, request: Request, name: Str) -> http.Response {
+  category = error.found(Category.from_name(name))
+  match standard_mass.verdict(database.read(request, state => state.sample(category))) {
+    :published(kg) => http.json_of(200, Published { category, standard_mass_kg: kg })
+    :refused(more) => {
+      message =
+        "The sample is too small. It needs {more.with_noun("more weighing", "more weighings")}."
+      http.json(409, json.encode(Refusal {
+        error: "sample_too_small",
+        message,
+        still_needed: more,
+      }))
+    }
+  }
 }
