@@ -1,0 +1,124 @@
+// Reads a scale's log, which is CSV with a header and then one reading on each line.
+import csv
+import ./category { Category, Tenths }
+
+// A log is saved in one change, and this keeps that change short.
+pub const max_readings = 20_000
+
+const max_columns = 1_000
+
+// How much of a line is kept, to show if it's rejected.
+const max_shown_bytes = 500
+
+// A scale's name, in upper case so that one scale can't count twice under two spellings.
+pub type Scale = Text where 1 <= it.size <= 64
+
+pub data Reading { scale: Scale, number: Int, category: Category, mass: Tenths }
+  where category.is_plausible(mass)
+
+pub table Reason   | explanation: Str {
+  malformed_line   | "The line isn't CSV with one cell for each column."
+  bad_scale        | "The scale's name isn't 1 to 64 printable ASCII characters."
+  bad_number       | "The reading's number isn't a whole number."
+  unknown_category | "The category isn't M, F, C or B, or the name of one of those."
+  bad_mass         | "The mass isn't in kilograms with one decimal, as in 82.0."
+  too_light        | "The mass is below the category's plausible range."
+  too_heavy        | "The mass is above the category's plausible range."
+}
+
+pub type Content = reading(Reading) | rejected(Reason)
+
+// `number` counts from 1 at the top of the file, as an editor does.
+pub data Line { number: Int, text: Text, content: Content }
+
+// Why a whole log is refused.
+pub type BadLog = no_header | too_many_readings
+
+// Where each column is. A log may have others, such as a time or a flight.
+data Columns { count: Size, scale: Size, number: Size, category: Size, mass: Size }
+  where scale < count, number < count, category < count, mass < count
+
+// Each line is parsed by itself, so that a stray quote can't swallow the readings after it.
+pub fn parse(log: Str) -> List<Line> {
+  // Only the header and blank lines are left out.
+  claim if succeeds {
+    result.size == log.lines().count(text => not text.is_blank()) - 1
+  }
+
+  texts = log.lines()
+  var header: Columns? = none, lines = List<Line>()
+  for at, text in texts {
+    invariant texts[..at].count(each => not each.is_blank())
+      == if header is none { 0 } else { lines.size + 1 }
+    invariant if header is none { lines.is_empty() }
+
+    if text.is_blank() { continue }
+    if header is some(columns) {
+      if lines.size == max_readings { fail BadLog.too_many_readings }
+      content = parse_line(text, columns)
+      lines.push(Line { number: at + 1, text: text.first_bytes(max_shown_bytes), content })
+    } else {
+      header = parse_header(text) else fail BadLog.no_header
+    }
+  }
+
+  if header is none { fail BadLog.no_header }
+  lines
+}
+
+fn parse_header(text: Str) -> Columns? {
+  names = (try cells_of(text)).map(name => name.trim().lower_ascii())
+  Columns {
+    count: names.size,
+    scale: try only_place(names, "scale"),
+    number: try only_place(names, "reading"),
+    category: try only_place(names, "category"),
+    mass: try only_place(names, "mass_kg"),
+  }
+}
+
+// Returns none if the column is missing, or if there are two to choose from.
+fn only_place(names: [Text], wanted: Str) -> Size? {
+  if names.count(name => name == wanted) != 1 { return none }
+  names.find_where(name => name == wanted)
+}
+
+// Returns none if the line isn't valid CSV.
+fn cells_of(text: Str) -> List<Text>? {
+  var reader = csv.reader(text, ',')
+  reader.max_cells = max_columns
+  has_row = reader.next() catch csv.ParseError(_) { return none }
+  if has_row { reader.row } else { none }
+}
+
+fn parse_line(text: Str, columns: Columns) -> Content {
+  cells = cells_of(text) else return :rejected(:malformed_line)
+  if cells.size != columns.count { return :rejected(:malformed_line) }
+
+  scale = parse_scale(cells[columns.scale].trim()) else return :rejected(:bad_scale)
+  number = parse_whole(cells[columns.number].trim()) else return :rejected(:bad_number)
+  kind = category.named(cells[columns.category].trim()) else return :rejected(:unknown_category)
+  mass = parse_tenths(cells[columns.mass].trim()) else return :rejected(:bad_mass)
+  if mass < kind.lightest { return :rejected(:too_light) }
+  if mass > kind.heaviest { return :rejected(:too_heavy) }
+  :reading(Reading { scale, number, category: kind, mass })
+}
+
+fn parse_scale(text: Str) -> Scale? {
+  if not text.bytes.all(byte => byte is ' '..='~') { return none }
+  Scale.of(text.upper_ascii())
+}
+
+fn parse_whole(text: Str) -> Int? {
+  if not text.bytes.all(byte => byte.is_digit()) { return none }
+  text.to_int()
+}
+
+// The decimal is required. Without it, 25 could be a bag of 25 kg, one of 25 tenths, or the start
+// of 25.7 in a file that was cut short.
+fn parse_tenths(text: Str) -> Int? {
+  (whole, fraction) = text.cut('.')
+  tenth = try fraction
+  if tenth.size != 1 or not tenth[0].is_digit() { return none }
+  "{whole}{tenth}".to_int()
+}

@@ -1,0 +1,108 @@
+const header = "scale,reading,category,mass_kg\n"
+
+fn content_of(line: Str) -> Content { parse("{header}{line}")[0].content }
+
+fn reading(scale: Scale, number: Int, kind: Category, mass: Tenths) -> Content {
+  :reading(Reading { scale, number, category: kind, mass })
+}
+
+test "a weighing is sorted by its category's code or name" {
+  expect content_of("G1,1,{each("M", "m", "adult_male", "Adult Male")},82.4")
+    == reading("G1", 1, :adult_male, 824)
+  expect content_of("G1,2,F,67.0") == reading("G1", 2, :adult_female, 670)
+  expect content_of("G1,3,C,31.9") == reading("G1", 3, :child, 319)
+  expect content_of("G1,4,carry-on bag,0.7") == reading("G1", 4, :carry_on_bag, 7)
+}
+
+test "a reading is the same however its scale and number are written" {
+  expect content_of(` g1 , 007 ,"M", 82.4 `) == reading("G1", 7, :adult_male, 824)
+}
+
+test "columns are found by name, and others are ignored" {
+  log = "\u{feff}\r\nTime, Mass_kg,Category,Reading,Scale\r\n\r\n\"9:05, Mon\",82.4,M,1,G1\r\n"
+  expect parse(log) == [
+    Line {
+      number: 4,
+      text: `"9:05, Mon",82.4,M,1,G1`,
+      content: reading("G1", 1, :adult_male, 824),
+    },
+  ]
+}
+
+test "a log needs each column once" {
+  log = each(
+    "",
+    "\n",
+    "G1,1,M,82.4",
+    "scale,reading,category",
+    "scale,scale,reading,category,mass_kg",
+  )
+  expect parse(log) fails BadLog.no_header
+}
+
+test "a plausible range includes its ends, and nothing beyond them" {
+  (code, below, least, most, above) = each(
+    ("M", "29.9", "30.0", "300.0", "300.1"),
+    ("F", "29.9", "30.0", "300.0", "300.1"),
+    ("C", "4.9", "5.0", "100.0", "100.1"),
+    ("B", "0.0", "0.1", "30.0", "30.1"),
+  )
+  expect content_of("G1,1,{code},{below}") == :rejected(:too_light)
+  expect content_of("G1,1,{code},{least}") is :reading(_)
+  expect content_of("G1,1,{code},{most}") is :reading(_)
+  expect content_of("G1,1,{code},{above}") == :rejected(:too_heavy)
+}
+
+test "a line that can't be counted is rejected with its reason" {
+  huge = "9".repeat(30)
+  for line in ["G1,1,M", "G1,1,M,82,4", `G1,1,M,"82.4`, "G1,1,M,82.4\rG1,2,M,80.0"] {
+    expect content_of(line) == :rejected(:malformed_line)
+  }
+
+  for scale in ["", "G\u{a0}1", "G".repeat(65)] {
+    expect content_of("{scale},1,M,82.4") == :rejected(:bad_scale)
+  }
+
+  for number in ["", "-1", "+1", "1.0", huge] {
+    expect content_of("G1,{number},M,82.4") == :rejected(:bad_number)
+  }
+
+  for mass in ["", "82", "82.", "82.45", "8e1.0", "82.4kg", "NaN", "{huge}.0"] {
+    expect content_of("G1,1,M,{mass}") == :rejected(:bad_mass)
+  }
+
+  expect content_of("G1,1,crew,82.4") == :rejected(:unknown_category)
+  expect content_of("G1,1,B,-0.5") == :rejected(:too_light)
+}
+
+test "a blank line isn't a reading" { expect parse("{header}\n \t\n\u{feff}\n").is_empty() }
+
+test "a stray quote costs only its own line" {
+  lines = parse("{header}G1,1,\"M,82.4\nG1,2,M,80.0\nG1,3,M\",81.0\n")
+  expect lines.map(line => line.content is :reading(_)) == [false, true, false]
+}
+
+test "a log that's cut short never gives a reading that wasn't taken" {
+  line = "G1,12,B,12.4"
+  expect content_of(line.first_bytes(each(1..line.size))) is :rejected(_)
+}
+
+test "every mass reads back as it was written" (kind: Category, mass: Tenths, number: u32) {
+  content = content_of("G1,{number},{kind.code},{mass / 10}.{mass % 10}")
+  if kind.is_plausible(mass) {
+    expect content == reading("G1", number, kind, mass)
+  } else {
+    expect content is :rejected(:too_light | :too_heavy)
+  }
+}
+
+test "whatever follows the header, each line is reported under its own number" (cells: List<Text>) {
+  log = "{header}{cells.join(",")}"
+  texts = log.lines()
+  for line in parse(log) { expect texts[line.number - 1].starts_with(line.text) }
+}
+
+test "a log may have 20,000 readings, and no more" {
+  expect parse(header + "x\n".repeat(20_000)).size == 20_000
+  expect parse(header + "x\n".repeat(20_001)) fails BadLog.too_many_readings
+}
