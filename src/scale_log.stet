@@ -24,6 +24,7 @@ pub table Reason   | explanation: Str {
   bad_mass         | "The mass isn't in kilograms with one decimal, as in 82.0."
   too_light        | "The mass is below the category's plausible range."
   too_heavy        | "The mass is above the category's plausible range."
+  number_taken     | "This scale and number were already counted, with another category or mass."
 }
 
 pub type Content = reading(Reading) | rejected(Reason)

@@ -1,11 +1,34 @@
 // The stored data, and the rules that every change to it follows.
 import server/saved_state { Tx }
 import server/store
-import ./category { Category }
+import ./category { Category, Tenths }
 import ./sample { Sample }
+import ./scale_log { Reason }
+
+pub type Season = summer | winter
+pub type RouteType = domestic | regional | intercontinental | charter
+
+// An airport's IATA or ICAO code.
+pub type Station = Text where 3 <= it.size <= 4, it.bytes.all(byte => byte is 'A'..='Z' | '0'..='9')
+
+// Who uploaded a log, and what they entered on the form.
+pub data Source { lead: Text, at: Moment, station: Station, season: Season, route_type: RouteType }
+
+// What became of a log's readings. A repeat is one that had already been counted.
+pub data Tally { counted: Size = 0, repeated: Size = 0, rejected: Size = 0 }
+
+pub data Upload { source: Source, file_name: Text, tally: Tally }
+
+pub data Weighing { category: Category, mass: Tenths, upload_id: Text }
+  where category.is_plausible(mass)
+
+pub data Rejection { text: Text, reason: Reason }
 
 pub type State {
-  pub samples: store.Table<Text, Sample> = store.Table(),  // by the category's name
+  pub uploads: store.Table<Text, Upload> = store.Table(),               // by id, oldest first
+  pub weighings: store.Table<(Text, Int), Weighing> = store.Table(),    // by scale and number
+  pub rejections: store.Table<(Text, Int), Rejection> = store.Table(),  // by upload and line
+  pub samples: store.Table<Text, Sample> = store.Table(),               // by the category's name
 }
 
 pub State is store.Tables
@@ -16,9 +39,46 @@ pub fn State.sample(self, category: Category) -> Sample {
   @samples.get(category.name) else Sample.empty()  // It has no row until its first weighing.
 }
 
+// Whether each category's `total` moved by as much as the `amount`s of its weighings did.
+inline fn adds_up(
+  before: State,
+  after: State,
+  amount: fn(Weighing) -> Int,
+  total: fn(Sample) -> Int,
+) -> Bool {
+  after.weighings.totals_match(
+    before.weighings,
+    weighing => weighing.category.name,
+    amount,
+    after.samples,
+    before.samples,
+    total,
+  )
+}
+
 pub State is saved_state.Stored {
-  fn rules(_before: State, after: State, edit _tx: Tx) {
+  // This runs after every change. If a rule is broken, nothing is saved.
+  fn rules(before: State, after: State, edit tx: Tx) {
     // A new table won't compile until it's listed here.
-    State { samples: _ } = after
+    State { uploads, weighings, rejections, samples: _ } = after
+
+    // A weighing's row is what stops its number from being counted again.
+    only_added_to = weighings.all_old_rows(before.weighings, _ => false)
+      and rejections.all_old_rows(before.rejections, _ => false)
+      and uploads.all_old_rows(before.uploads, _ => false)
+    tx.guard_rule("what's recorded is never edited or removed", only_added_to)
+
+    samples_match = adds_up(before, after, _ => 1, totals => totals.count)
+      and adds_up(before, after, weighing => weighing.mass, totals => totals.sum)
+      and adds_up(before, after, it => it.mass * it.mass, totals => totals.sum_of_squares)
+    tx.guard_rule("each category's sample adds up its own weighings", samples_match)
+
+    tallies_match = uploads.total_change(before.uploads, upload => upload.tally.counted)
+        == weighings.total_change(before.weighings, _ => 1)
+      and uploads.all_changes(before.uploads, (id, _, upload) => {
+        upload?.tally.rejected == rejections.count_under(id)
+      })
+
+    tx.guard_rule("an upload's tally matches what was saved", tallies_match)
   }
 }

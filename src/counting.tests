@@ -1,0 +1,72 @@
+import ./category { Category }
+
+fn count(edit state: State, upload_id: Str, readings: Str) -> Tally {
+  count_lines(edit state, upload_id, scale_log.parse("scale,reading,category,mass_kg\n{readings}"))
+}
+
+test "a reading is counted once, whether it comes again in its own log or in another" {
+  var state = State {}
+  expect count(edit state, "a", "G1,1,M,80.0\ng1,01,M,80.0") == Tally { counted: 1, repeated: 1 }
+  expect count(edit state, "b", "G1,1,M,80.0\nG1,2,M,90.0") == Tally { counted: 1, repeated: 1 }
+  expect state.sample(:adult_male).count == 2 and state.sample(:adult_male).sum == 1_700
+}
+
+test "each scale has its own numbers" {
+  var state = State {}
+  expect count(edit state, "a", "G1,11,M,80.0\nG2,11,M,80.0\nG11,1,M,80.0") == Tally { counted: 3 }
+}
+
+test "a number that comes again with another mass or category is rejected, and the first stands" {
+  var state = State {}
+  expect count(edit state, "a", "G1,1,M,80.0\nG1,1,M,80.1\nG1,1,F,80.0")
+    == Tally { counted: 1, rejected: 2 }
+  expect state.rejections.get(("a", 3)) == Rejection { text: "G1,1,M,80.1", reason: :number_taken }
+  expect state.sample(:adult_male).sum == 800 and state.sample(:adult_female).count == 0
+}
+
+test "a rejected reading can be corrected in a later log, and stays on the list" {
+  var state = State {}
+  expect count(edit state, "a", "G1,1,B,80.0") == Tally { rejected: 1 }
+  expect count(edit state, "b", "G1,1,M,80.0") == Tally { counted: 1 }
+  expect state.rejections.get(("a", 2))?.reason == :too_heavy
+}
+
+// There are few scales, numbers and masses, so that readings often meet.
+type Few = Int where 0 <= it <= 2
+data Drawn { scale: Few, number: Few, category: Category, kg: Few }
+
+test "any logs give the figures of a plain list of first readings" (logs: List<List<Drawn>>) {
+  var state = State {}, firsts = List<Drawn>()
+  for at, log in logs {
+    var text = "", expected = Tally {}
+    for drawn in log {
+      kg = [10, 30, 150][drawn.kg]
+      text.add("G{drawn.scale},{drawn.number},{drawn.category.code},{kg}.0\n")
+      is_plausible = match drawn.category {
+        :adult_male | :adult_female => kg != 10
+        :child | :carry_on_bag => kg != 150
+      }
+
+      if firsts.has(drawn) {
+        expected.repeated += 1
+      } else if not is_plausible
+          or firsts.any(first => first.scale == drawn.scale and first.number == drawn.number) {
+        expected.rejected += 1
+      } else {
+        firsts.push(drawn)
+        expected.counted += 1
+      }
+    }
+
+    expect count(edit state, "{at}", text) == expected
+    expect state.rejections.count_under("{at}") == expected.rejected
+  }
+
+  for kind in Category.all {
+    masses =
+      firsts.filter(first => first.category == kind).map(first => [100, 300, 1_500][first.kg])
+    totals = state.sample(kind)
+    expect totals.count == masses.size and totals.sum == masses.sum()
+    expect totals.sum_of_squares == masses.sum(mass => mass * mass)
+  }
+}
