@@ -9,17 +9,21 @@ import server/http
 import server/saved_state
 import ./results
 import ./state { database }
+import ./uploads
 
-fn add_routes(edit router: http.Router<()>) {
+fn add_routes(edit router: http.Router<Text>) {
   results.add_routes(edit router)
+  uploads.add_routes(edit router)
   router.health("/healthz", () => true)
 }
 
-// HOSTS lists the names that the server answers to, and DATA is the folder for its data.
+// LEAD_TOKENS has a name:token pair for each survey lead. HOSTS lists the names that the server
+// answers to, and DATA is the folder for its data.
 fn main() {
   system.private_file_modes()  // so that this machine's other users can't read what it saves
   host = settings.host("HOST") else "127.0.0.1"
   port = settings.port("PORT") else 8080
+  leads = config.tokens_from_env("LEAD_TOKENS")
   http_config = http.Config { max_body: 65_536 }
 
   // Check the settings first, since opening the data may upgrade it, and that can't be undone.
@@ -30,7 +34,7 @@ fn main() {
         host,
         port,
         http_config,
-        auth.no_sign_in,
+        request => auth.by_token(request.bearer(), leads),
         http.coded_errors,
         add_routes,
         store: database.upkeep(),

@@ -1,9 +1,57 @@
 // These tests run the real server on a simulated network, disk and clock.
-import server/scenarios { anonymous }
+import multipart
+import tasks
+import server/scenarios { Reply, TestClient, anonymous, as_user, power_loss, start }
 
 with scenarios
 
-fn with_server(scene: fn()) { scenarios.run(main, scene) }
+fn with_server(scene: fn()) {
+  scenarios.run(main, settings: ["LEAD_TOKENS=ann:{token_of("ann")},bo:{token_of("bo")}"], scene)
+}
+
+fn token_of(name: Str) -> Text { "a-long-token-for-{name}" }
+
+fn lead(name: Str) -> TestClient {
+  as_user(name).with_header("authorization", "Bearer {token_of(name)}")
+}
+
+const header = "scale,reading,category,mass_kg\n"
+
+fn post_form(client: TestClient, parts: [multipart.Part]) -> Reply {
+  form = multipart.encode(parts) catch e { panic("{e}") }
+  client.with_header("content-type", form.content_type)
+    .call_with_bytes("POST", "/uploads", form.body)
+}
+
+fn upload_file(
+  client: TestClient,
+  log: [u8],
+  station: Str = "osl",
+  season: Str = "winter",
+  route_type: Str = "domestic",
+) -> Reply {
+  post_form(client, [
+    :field("station", station),
+    :file("log", "gate.csv", "text/csv", log),
+    :field("season", season),
+    :field("route_type", route_type),
+  ])
+}
+
+fn upload(readings: Str) -> Reply { upload_file(lead("ann"), "{header}{readings}") }
+
+// Readings with the numbers from `first` to `last`, of men who weigh 70.1 kg and 90.1 kg in turn.
+fn men(first: Int, last: Int) -> Text {
+  var readings = ""
+  for number in first..=last { readings.add("G1,{number},M,{70 + number % 2 * 20}.1\n") }
+  readings
+}
+
+fn tally_of(reply: Reply) -> (Int, Int, Int) {
+  (reply.int_at("counted"), reply.int_at("repeated"), reply.int_at("rejected"))
+}
+
+fn men_counted() -> Int { anonymous().get("/categories").int_at("categories.0.count") }
 
 test "a new survey has every category, and no weighings" {
   with_server(() => {
@@ -23,5 +71,107 @@ test "a category with no weighings is refused a standard mass" {
     expect refusal.int_at("still_needed") == 30
     expect anonymous().get("/categories").json_at("categories.2.standard_mass_kg") == "null"
     expect anonymous().get("/categories/pilot/standard-mass").status() == 404
+  })
+}
+
+test "a mass is refused until enough weighings are uploaded, and is then rounded up" {
+  with_server(() => {
+    expect tally_of(upload(men(1, 598))) == (598, 0, 0)
+    refusal = anonymous().get("/categories/adult_male/standard-mass")
+    expect refusal.status() == 409 and refusal.int_at("still_needed") == 2
+
+    expect tally_of(upload(men(599, 600) + "G1,601,F,65.0")) == (3, 0, 0)
+    expect anonymous().get("/categories/adult_male/standard-mass").int_at("standard_mass_kg") == 81
+    figures = anonymous().get("/categories")
+    expect figures.json_at("categories.0")
+      == `{"category":"adult_male","count":600,"mean_kg":80.10,"required":600,"still_needed":0,"standard_mass_kg":81}`
+    expect figures.json_at("categories.1")
+      == `{"category":"adult_female","count":1,"mean_kg":65.00,"required":30,"still_needed":29,"standard_mass_kg":null}`
+  })
+}
+
+test "an upload is recorded with its lead, station, season and route type" {
+  with_server(() => {
+    reply =
+      upload_file(lead("bo"), "{header}G1,1,M,80.0\nG1,2,M,8.0", " egll ", "summer", "charter")
+    expect reply.status() == 201 and tally_of(reply) == (1, 0, 1)
+    expect ["uploaded_by", "station", "season", "route_type", "file_name"].map(
+      name => reply.text_at(name)
+    ) == ["bo", "EGLL", "summer", "charter", "gate.csv"]
+  })
+}
+
+test "a log isn't counted again, even after a power failure and under another station" {
+  with_server(() => {
+    _ = upload(men(1, 10))
+    power_loss()
+    start([])
+    expect tally_of(upload_file(lead("bo"), header + men(1, 12), station: "BGO")) == (2, 10, 0)
+    expect men_counted() == 12
+  })
+}
+
+test "only a survey lead may upload" {
+  with_server(() => {
+    for client in [anonymous(), lead("eve")] {
+      expect upload_file(client, header + men(1, 1)).status() == 401
+    }
+
+    expect men_counted() == 0
+  })
+}
+
+test "a bad form or a file that isn't a log is refused, and nothing is counted" {
+  with_server(() => {
+    (ann, log) = (lead("ann"), header + men(1, 1))
+    for station in ["", "OS", "GARDERMOEN", "O L"] {
+      expect upload_file(ann, log, station).status() == 400
+    }
+
+    expect upload_file(ann, log, season: "spring").status() == 400
+    expect upload_file(ann, log, route_type: "").status() == 400
+    expect upload_file(ann, men(1, 2)).text_at("error") == "bad_log"
+    expect upload("x\n".repeat(20_001)).text_at("error") == "too_many_readings"
+    expect ann.post("/uploads", log, :text).status() == 415
+
+    fields: List<multipart.Part> = [
+      :field("station", "OSL"),
+      :field("season", "winter"),
+      :field("route_type", "domestic"),
+    ]
+    expect post_form(ann, fields).status() == 400
+    two_files: List<multipart.Part> = [
+      :file("log", "a.csv", "text/csv", log),
+      :file("other", "b.csv", "text/csv", log),
+    ]
+    expect post_form(ann, fields + two_files).status() == 400
+    expect men_counted() == 0
+  })
+}
+
+test "a byte that isn't UTF-8 costs only its own line" {
+  with_server(() => {
+    log = concat([header, "G", [0xff], ",1,M,80.0\n", men(1, 1)])
+    expect tally_of(upload_file(lead("ann"), log)) == (1, 0, 1)
+  })
+}
+
+test "when leads upload overlapping logs at once, each reading is counted once" {
+  with_server(() => {
+    replies = simulate(only: [], () => tasks.map_index(3, i => upload(men(i * 2 + 1, i * 2 + 4))))
+    expect replies.sum(reply => reply.int_at("counted")) == 8
+    expect men_counted() == 8
+  })
+}
+
+test "whatever fails, a log is saved whole or not at all, and sending it again is safe" {
+  with_server(() => {
+    replies = simulate(() => tasks.map_index(2, i => upload(men(i * 5 + 1, i * 5 + 5))))
+    for i, reply in replies {
+      again = tally_of(upload(men(i * 5 + 1, i * 5 + 5)))
+      expect again == (0, 5, 0) or (again == (5, 0, 0) and reply.end is not :status(201))
+    }
+
+    expect men_counted() == 10
   })
 }

@@ -8,7 +8,7 @@ import ./sample { MeanKg, Sample }
 import ./standard_mass
 import ./state { database, State }
 
-pub fn add_routes(edit router: http.Router<()>) {
+pub fn add_routes(edit router: http.Router<Text>) {
   router.read("GET /categories", list)
   router.read("GET /categories/:name/standard-mass", show_standard_mass)
 }

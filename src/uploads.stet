@@ -1,0 +1,96 @@
+// The routes that take a scale's log, and say what became of its readings.
+import error
+import json { Json }
+import multipart
+import server/http { Created, Reply, Request, Response, SignedIn }
+import server/verbs { Verbs }
+import ./counting
+import ./sample { SampleFull }
+import ./scale_log { Line }
+import ./state { database, RouteType, Season, Source, Station, Upload }
+
+const max_upload_bytes = 4 << 20
+const max_file_name_bytes = 255
+
+pub fn add_routes(edit router: http.Router<Text>) {
+  router.with(http.Options { max_body: max_upload_bytes, cpu: 2s }, group => {
+    group.write("POST /uploads", add)
+  })
+}
+
+pub data Summary is Json {
+  id: Text,
+  file_name: Text,
+  uploaded_by: Text,
+  uploaded_at: Moment,
+  station: Text,
+  season: Season,
+  route_type: RouteType,
+  counted: Int,
+  repeated: Int,
+  rejected: Int,
+}
+
+fn summary_of(id: Str, upload: Upload) -> Summary {
+  Upload { source, file_name, tally } = upload
+  Summary {
+    id,
+    file_name,
+    uploaded_by: source.lead,
+    uploaded_at: source.at,
+    station: source.station,
+    season: source.season,
+    route_type: source.route_type,
+    counted: tally.counted,
+    repeated: tally.repeated,
+    rejected: tally.rejected,
+  }
+}
+
+fn add(lead: SignedIn<Text>, request: Request, form: multipart.Form) -> Response {
+  station = Station.of(field(form, "station").upper_ascii())
+    else fail error.bad_request("station must be an airport's code of 3 or 4 characters")
+  season = Season.from_name(field(form, "season"))
+    else fail error.bad_request("season must be summer or winter")
+  route_type = RouteType.from_name(field(form, "route_type")) else fail error.bad_request(
+    "route_type must be domestic, regional, intercontinental or charter"
+  )
+
+  // A second file would otherwise be ignored, and its readings lost.
+  if form.files.size > 1 { fail error.bad_request("send one log at a time") }
+  log = form.file("log") else fail error.bad_request("log must be a file")
+  file_name = log.header.client_file_name.first_bytes(max_file_name_bytes)
+  lines = request.compute(() => lines_of(log.content))
+
+  database.write(request, lead, (state, tx) => {
+    id = tx.new_id()
+    tally = counting.count_lines(edit state, id, lines) catch SampleFull(_) {
+      fail error.conflict("a category has as many weighings as it can hold", code: "survey_full")
+    }
+
+    source = Source { lead: tx.user_id, at: tx.now, station, season, route_type }
+    upload = Upload { source, file_name, tally }
+    state.uploads.insert(id, upload)
+    Created(summary_of(id, upload)).respond()
+  })
+}
+
+// A field that's left out is as wrong as a blank one, and gets the same message.
+fn field(form: multipart.Form, name: Str) -> Text { (form.fields.get(name) else "").trim() }
+
+// A byte that isn't UTF-8 spoils at most its own line, which is then rejected.
+fn lines_of(log: [u8]) -> List<Line> {
+  scale_log.parse(log.utf8_lossy()) catch problem {
+    fail match problem {
+      :no_header => error.bad_request(
+        "the log's first line must name the columns scale, reading, category and mass_kg, once each",
+        code: "bad_log",
+      )
+      :too_many_readings => error.new(
+        413,
+        "a log may have {scale_log.max_readings} readings, so split this one",
+        code: "too_many_readings",
+      )
+    }
+  }
+}
