@@ -66,12 +66,15 @@ pub State is saved_state.Stored {
     only_added_to = weighings.all_old_rows(before.weighings, _ => false)
       and rejections.all_old_rows(before.rejections, _ => false)
       and uploads.all_old_rows(before.uploads, _ => false)
-    tx.guard_rule("what's recorded is never edited or removed", only_added_to)
+    kept_only_added_to = tx.keeps_rule("what's recorded is never edited or removed", only_added_to)
+    proved require kept_only_added_to
 
     samples_match = adds_up(before, after, _ => 1, totals => totals.count)
       and adds_up(before, after, weighing => weighing.mass, totals => totals.sum)
       and adds_up(before, after, it => it.mass * it.mass, totals => totals.sum_of_squares)
-    tx.guard_rule("each category's sample adds up its own weighings", samples_match)
+    kept_samples_match =
+      tx.keeps_rule("each category's sample adds up its own weighings", samples_match)
+    proved require kept_samples_match
 
     tallies_match = uploads.total_change(before.uploads, upload => upload.tally.counted)
         == weighings.total_change(before.weighings, _ => 1)
