@@ -175,3 +175,44 @@ test "whatever fails, a log is saved whole or not at all, and sending it again i
     expect men_counted() == 10
   })
 }
+
+test "rejected readings are listed under their own upload, and move no mean" {
+  with_server(() => {
+    id = upload("G1,1,M,80.0\nG1,2,M,800.0\n\nG1,3,C,0.0\nG1,1,M,81.0").text_at("id")
+    _ = upload("G2,1,M,oops")
+    report = anonymous().get("/uploads/{id}")
+    expect report.int_at("upload.rejected") == 3 and report.int_at("rejections.size") == 3
+    for at, (line, text, reason) in [
+      (3, "G1,2,M,800.0", "too_heavy"),
+      (5, "G1,3,C,0.0", "too_light"),
+      (6, "G1,1,M,81.0", "number_taken"),
+    ] {
+      expect report.int_at("rejections.{at}.line") == line
+      expect report.text_at("rejections.{at}.text") == text
+      expect report.text_at("rejections.{at}.reason") == reason
+    }
+
+    expect anonymous().get("/categories").json_at("categories.0.mean_kg") == "80.00"
+    expect anonymous().get("/uploads/nothing").status() == 404
+  })
+}
+
+test "a long list of rejections goes on to a second page" {
+  with_server(() => {
+    id = upload("x\n".repeat(501)).text_at("id")
+    first = anonymous().get("/uploads/{id}")
+    expect first.int_at("rejections.size") == 500
+    second = anonymous().get("/uploads/{id}?from={first.text_at("next")}")
+    expect second.int_at("rejections.0.line") == 502 and second.json_at("next") == "null"
+  })
+}
+
+test "uploads are listed newest first, a page at a time" {
+  with_server(() => {
+    ids = List.filled_by(51, i => upload(men(i, i)).text_at("id"))
+    first = anonymous().get("/uploads")
+    expect first.int_at("uploads.size") == 50 and first.text_at("uploads.0.id") == ids[50]
+    expect anonymous().get("/uploads?from={first.text_at("next")}").text_at("uploads.0.id")
+      == ids[0]
+  })
+}

@@ -2,17 +2,21 @@
 import error
 import json { Json }
 import multipart
-import server/http { Created, Reply, Request, Response, SignedIn }
+import server/http { Anyone, Created, Reply, Request, Response, SignedIn }
 import server/verbs { Verbs }
 import ./counting
 import ./sample { SampleFull }
-import ./scale_log { Line }
-import ./state { database, RouteType, Season, Source, Station, Upload }
+import ./scale_log { Line, Reason }
+import ./state { database, RouteType, Season, Source, State, Station, Upload }
 
 const max_upload_bytes = 4 << 20
 const max_file_name_bytes = 255
+const uploads_per_page = 50
+const rejections_per_page = 500
 
 pub fn add_routes(edit router: http.Router<Text>) {
+  router.read("GET /uploads", list)
+  router.read("GET /uploads/:id", show)
   router.with(http.Options { max_body: max_upload_bytes, cpu: 2s }, group => {
     group.write("POST /uploads", add)
   })
@@ -45,6 +49,47 @@ fn summary_of(id: Str, upload: Upload) -> Summary {
     repeated: tally.repeated,
     rejected: tally.rejected,
   }
+}
+
+// `from` is the `next` of the page before.
+pub data Wanted is http.Query { from: Text = "" }
+
+pub data Listing { uploads: List<Summary>, next: Text? }
+pub Listing is Json { writes_null = true }
+
+// Newest first.
+pub fn listing(state: State, from: Str) -> Listing {
+  page = state.uploads.all()
+    .reversed()
+    .page(from, uploads_per_page, (id, upload) => { some(summary_of(id, upload)) })
+
+  Listing { uploads: page.items, next: page.next }
+}
+
+fn list(_: Anyone, request: Request, wanted: Wanted) -> Listing {
+  database.read(request, state => listing(state, wanted.from))
+}
+
+pub data RejectedLine { line: Int, text: Text, reason: Reason, explanation: Text }
+
+pub data Report { upload: Summary, rejections: List<RejectedLine>, next: Text? }
+pub Report is Json { writes_null = true }
+
+// An upload, with a page of its rejected lines. Fails with 404 if there's no such upload.
+pub fn report(state: State, id: Str, from: Str) -> Report {
+  upload = error.found(state.uploads.get(id))
+  page = state.rejections.all()
+    .under(id)
+    .page(from, rejections_per_page, ((_, line), rejection) => {
+      reason = rejection.reason
+      some(RejectedLine { line, text: rejection.text, reason, explanation: reason.explanation })
+    })
+
+  Report { upload: summary_of(id, upload), rejections: page.items, next: page.next }
+}
+
+fn show(_: Anyone, request: Request, id: Str, wanted: Wanted) -> Report {
+  database.read(request, state => report(state, id, wanted.from))
 }
 
 fn add(lead: SignedIn<Text>, request: Request, form: multipart.Form) -> Response {
