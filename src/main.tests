@@ -216,3 +216,18 @@ test "uploads are listed newest first, a page at a time" {
       == ids[0]
   })
 }
+
+test "the sheet has each category's figures, and no mass for one that's refused" {
+  with_server(() => {
+    _ = upload(men(1, 600) + "G2,1,B,7.0\nG2,2,B,7.1")
+    sheet = anonymous().get("/categories.csv")
+    expect sheet.header("content-type") == "text/csv; charset=utf-8"
+    expect sheet.body.lines() == [
+      "category,count,mean_kg,required,still_needed,standard_mass_kg",
+      "adult_male,600,80.10,600,0,81",
+      "adult_female,0,,30,30,",
+      "child,0,,30,30,",
+      "carry_on_bag,2,7.05,30,28,",
+    ]
+  })
+}

@@ -1,7 +1,9 @@
 // The routes that report each category's figures.
+import csv
 import error
 import json { Json }
 import server/http { Anyone, Request }
+import server/sheets
 import server/verbs { Verbs }
 import ./category { Category }
 import ./sample { MeanKg, Sample }
@@ -10,6 +12,7 @@ import ./state { database, State }
 
 pub fn add_routes(edit router: http.Router<Text>) {
   router.read("GET /categories", list)
+  router.read("GET /categories.csv", download)
   router.read("GET /categories/:name/standard-mass", show_standard_mass)
 }
 
@@ -23,6 +26,7 @@ pub data Figures {
 }
 
 pub Figures is Json { writes_null = true }
+Figures is csv.Csv
 
 // The JSON, the sheet and the dashboard all show these figures, and work out none of their own.
 fn figures_of(category: Category, sample: Sample) -> Figures {
@@ -51,6 +55,16 @@ data Categories is Json { categories: List<Figures> }
 
 fn list(_: Anyone, request: Request) -> Categories {
   Categories { categories: database.read(request, state => all_figures(state)) }
+}
+
+fn download(_: Anyone, request: Request) -> http.Response {
+  var sheet = csv.Writer.for_people(',')
+  sheet.write_header<Figures>()
+  for figures in database.read(request, state => all_figures(state)) {
+    sheet.write_record(figures) catch e { panic("figures always fit a sheet: {e}") }
+  }
+
+  sheets.download("standard-masses.csv", sheet)
 }
 
 data Published is Json { category: Category, standard_mass_kg: Int }
