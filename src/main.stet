@@ -7,11 +7,13 @@ import server/auth
 import server/config
 import server/http
 import server/saved_state
+import ./dashboard
 import ./results
 import ./state { database }
 import ./uploads
 
 fn add_routes(edit router: http.Router<Text>) {
+  dashboard.add_routes(edit router)
   results.add_routes(edit router)
   uploads.add_routes(edit router)
   router.health("/healthz", () => true)

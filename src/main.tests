@@ -231,3 +231,33 @@ test "the sheet has each category's figures, and no mass for one that's refused"
     ]
   })
 }
+
+test "the dashboard shows each category's count, mean, progress and verdict" {
+  with_server(() => {
+    _ = upload(men(1, 602) + "G2,1,B,7.0")
+    rows = anonymous().get("/").body.split_text("<tr>").list()
+    for (title, expected) in [
+      ("Adult male", [">602<", "80.10 kg", `value="602" max="600"`, ">81 kg<"]),
+      ("Child", [">0<", "–", "0 of 30", "Refused: 30 more needed"]),
+      ("Carry-on bag", [">1<", "7.00 kg", "1 of 30", "Refused: 29 more needed"]),
+    ] {
+      row = rows.first_where(text => text.contains(title)) else panic("{title} has no row")
+      for text in expected { expect row.contains(text) }
+    }
+  })
+}
+
+test "the dashboard links to an upload's rejected lines, which are shown as text" {
+  with_server(() => {
+    id = upload("G1,1,M,800.0\n<script>\n" + "x\n".repeat(499)).text_at("id")
+    expect anonymous().get("/").body.contains("/reports/{id}")
+    report = anonymous().get("/reports/{id}")
+    expect report.contains("G1,1,M,800.0")
+      and report.contains("above the category's plausible range")
+    expect report.body.contains("&lt;script&gt;") and not report.body.contains("<script>")
+
+    next = anonymous().get("/uploads/{id}").text_at("next")
+    expect report.body.contains("/reports/{id}?from={next}")
+    expect anonymous().get("/reports/{id}?from={next}").body.contains(">502<")
+  })
+}

@@ -1,0 +1,142 @@
+// The pages for people: the dashboard, and each upload's report of its rejected lines.
+import markup
+import time
+import server/http { Anyone, Request, Response }
+import server/page
+import server/verbs { Verbs }
+import ./results { Figures }
+import ./state { database }
+import ./uploads { Listing, RejectedLine, Report, Summary, Wanted }
+
+const style: Html = embed "style.html"
+
+pub fn add_routes(edit router: http.Router<Text>) {
+  router.read("GET /", show_dashboard)
+  router.read("GET /reports/:id", show_report)
+}
+
+fn show_dashboard(_: Anyone, request: Request, wanted: Wanted) -> Response {
+  (figures, listing) = database.read(request, state => {
+    (results.all_figures(state), uploads.listing(state, wanted.from))
+  })
+
+  respond(
+    "Passenger weight survey",
+    """
+      <div id="live">{figures_section(figures)}{uploads_section(listing)}</div>
+      """,
+  )
+}
+
+fn show_report(_: Anyone, request: Request, id: Str, wanted: Wanted) -> Response {
+  report = database.read(request, state => uploads.report(state, id, wanted.from))
+  respond("Report on {report.upload.file_name}", report_section(report))
+}
+
+fn respond(title: Str, body: Html) -> Response {
+  page.html(200, """
+    <!doctype html>
+    <html lang="en">
+    <head>
+    <meta charset="utf-8">
+    <meta name="viewport" content="width=device-width, initial-scale=1">
+    <title>{title}</title>
+    {style}
+    </head>
+    <body><h1>{title}</h1>{body}</body>
+    </html>
+    """)
+}
+
+fn figures_section(all: [Figures]) -> Html {
+  """
+    <h2>Standard masses</h2>
+    <table>
+    <tr><th>Category</th><th class="number">Weighings</th><th class="number">Mean</th>
+    <th>Progress</th><th>Standard mass</th></tr>
+    {all.map(figures => figures_row(figures))}
+    </table>
+    <p>A mass is published once its sample gives 1% error at 95% confidence. The size that takes is
+    worked out again at each upload. <a href="/categories.csv">Download as CSV</a></p>
+    """
+}
+
+fn figures_row(figures: Figures) -> Html {
+  Figures { category: kind, count, mean_kg, required, still_needed, standard_mass_kg } = figures
+  mean = if mean_kg is some(kg) { "{kg} kg" } else { "–" }
+  verdict: Html = if standard_mass_kg is some(kg) {
+    "<td class='published'>{kg} kg</td>"
+  } else {
+    "<td class='refused'>Refused: {still_needed.with_commas()} more needed</td>"
+  }
+
+  """
+    <tr><th>{kind.title}</th><td class="number">{count.with_commas()}</td>
+    <td class="number">{mean}</td>
+    <td><progress value="{count}" max="{required}"></progress>
+    {count.with_commas()} of {required.with_commas()}</td>{verdict}</tr>
+    """
+}
+
+fn uploads_section(listing: Listing) -> Html {
+  if listing.uploads.is_empty() { return "<h2>Uploads</h2><p>There are none yet.</p>" }
+  older: Html = if listing.next is some(next) {
+    "<p><a href='/?from={next}'>Older uploads</a></p>"
+  } else {
+    ""
+  }
+
+  "<h2>Uploads</h2>{uploads_table(listing.uploads)}{older}"
+}
+
+fn uploads_table(all: [Summary]) -> Html {
+  """
+    <table>
+    <tr><th>Log</th><th>Uploaded</th><th>Station</th><th>Season</th><th>Route type</th>
+    <th class="number">Counted</th><th class="number">Repeated</th><th class="number">Rejected</th></tr>
+    {all.map(upload => upload_row(upload))}
+    </table>
+    """
+}
+
+fn upload_row(upload: Summary) -> Html {
+  rejected: Html = if upload.rejected == 0 {
+    "0"
+  } else {
+    "<a class='refused' href='/reports/{upload.id}'>{upload.rejected.with_commas()} rejected</a>"
+  }
+
+  """
+    <tr><td><code>{upload.file_name}</code></td>
+    <td>{time.date(upload.uploaded_at)} by {upload.uploaded_by}</td>
+    <td>{upload.station}</td><td>{upload.season.name}</td><td>{upload.route_type.name}</td>
+    <td class="number">{upload.counted.with_commas()}</td>
+    <td class="number">{upload.repeated.with_commas()}</td><td class="number">{rejected}</td></tr>
+    """
+}
+
+fn report_section(report: Report) -> Html {
+  more: Html = if report.next is some(next) {
+    "<p><a href='/reports/{report.upload.id}?from={next}'>More rejected lines</a></p>"
+  } else {
+    ""
+  }
+
+  """
+    <p><a href="/">Back to the dashboard</a></p>
+    {uploads_table([report.upload])}
+    <h2>Rejected lines</h2>
+    <table>
+    <tr><th class="number">Line</th><th>Text</th><th>Why</th></tr>
+    {report.rejections.map(rejected => rejected_row(rejected))}
+    </table>
+    {more}
+    """
+}
+
+fn rejected_row(rejected: RejectedLine) -> Html {
+  """
+    <tr><td class="number">{rejected.line}</td><td><code>{rejected.text}</code></td>
+    <td>{rejected.explanation}</td></tr>
+    """
+}
