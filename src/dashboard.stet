@@ -3,16 +3,28 @@ import markup
 import time
 import server/http { Anyone, Request, Response }
 import server/page
+import server/updates
 import server/verbs { Verbs }
 import ./results { Figures }
 import ./state { database }
 import ./uploads { Listing, RejectedLine, Report, Summary, Wanted }
 
 const style: Html = embed "style.html"
+const script: Literal = embed "dashboard.js"
 
 pub fn add_routes(edit router: http.Router<Text>) {
   router.read("GET /", show_dashboard)
   router.read("GET /reports/:id", show_report)
+  router.read(
+    "GET /dashboard.js",
+    (_: Anyone) => http.asset("text/javascript; charset=utf-8", script),
+  )
+  router.stream("GET /events", watch)
+}
+
+// Only an upload changes a figure, and none is ever removed, so their number marks every change.
+fn watch(_: Anyone, edit out: http.Stream, request: Request) {
+  updates.notify_on_change(request, "", edit out, () => some(database.state().uploads.size()))
 }
 
 fn show_dashboard(_: Anyone, request: Request, wanted: Wanted) -> Response {
@@ -23,7 +35,9 @@ fn show_dashboard(_: Anyone, request: Request, wanted: Wanted) -> Response {
   respond(
     "Passenger weight survey",
     """
+      <p id="notice" class="refused" role="status"></p>
       <div id="live">{figures_section(figures)}{uploads_section(listing)}</div>
+      <script type="module" src="/dashboard.js"></script>
       """,
   )
 }

@@ -261,3 +261,19 @@ test "the dashboard links to an upload's rejected lines, which are shown as text
     expect anonymous().get("/reports/{id}?from={next}").body.contains(">502<")
   })
 }
+
+test "an open dashboard is told of each upload, and is otherwise left alone" {
+  with_server(() => {
+    expect anonymous().get("/").body.contains(`src="/dashboard.js"`)
+    expect anonymous().get("/dashboard.js").body.contains(`new EventSource("/events")`)
+    live = anonymous().stream("/events")
+    expect live.next(2s).contains("changed")
+
+    // The second counts nothing, but its rejected line still has to show.
+    for readings in [men(1, 2), "G1,3,M,0.0"] {
+      expect live.read_for(5s).is_empty()
+      _ = upload(readings)
+      expect live.next(2s).contains("changed")
+    }
+  })
+}
