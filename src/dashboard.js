@@ -1,4 +1,4 @@
-// Keeps the dashboard's figures fresh.
+// Keeps the dashboard's figures fresh, and sends its form.
 const notice = document.getElementById("notice");
 const staleNotice = "These figures may be out of date. Reconnecting…";
 
@@ -33,3 +33,27 @@ function listen() {
 }
 
 listen();
+
+const form = document.getElementById("upload");
+const outcome = document.getElementById("outcome");
+
+// Returns what to tell the lead.
+async function upload() {
+  const token = document.getElementById("token").value.trim();
+  const response = await fetch("/uploads", {
+    method: "POST",
+    headers: { authorization: `Bearer ${token}` },
+    body: new FormData(form),
+  });
+  if (response.status === 401) return "That isn't a survey lead's token.";
+  const reply = await response.json();
+  if (!response.ok) return `The upload failed: ${reply.message}`;
+  return `${reply.file_name}: ${reply.counted} counted, ${reply.repeated} counted before, ` +
+    `${reply.rejected} rejected.`;
+}
+
+form.addEventListener("submit", async event => {
+  event.preventDefault();
+  outcome.textContent = "Uploading…";
+  outcome.textContent = await upload().catch(() => "No answer came. It's safe to send it again.");
+});

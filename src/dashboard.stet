@@ -6,7 +6,7 @@ import server/page
 import server/updates
 import server/verbs { Verbs }
 import ./results { Figures }
-import ./state { database }
+import ./state { database, RouteType, Season }
 import ./uploads { Listing, RejectedLine, Report, Summary, Wanted }
 
 const style: Html = embed "style.html"
@@ -35,6 +35,7 @@ fn show_dashboard(_: Anyone, request: Request, wanted: Wanted) -> Response {
   respond(
     "Passenger weight survey",
     """
+      {upload_form()}
       <p id="notice" class="refused" role="status"></p>
       <div id="live">{figures_section(figures)}{uploads_section(listing)}</div>
       <script type="module" src="/dashboard.js"></script>
@@ -60,6 +61,30 @@ fn respond(title: Str, body: Html) -> Response {
     <body><h1>{title}</h1>{body}</body>
     </html>
     """)
+}
+
+// The script sends this form, since the token goes in a header. That's why its input has no name.
+fn upload_form() -> Html {
+  """
+    <form id="upload" method="post" action="/uploads" enctype="multipart/form-data">
+    <label>Scale log <input type="file" name="log" required></label>
+    <label>Station <input name="station" size="5" minlength="3" maxlength="4" required></label>
+    <label>Season <select name="season" required>{options(Season.all.map(it => it.name))}</select></label>
+    <label>Route type
+    <select name="route_type" required>{options(RouteType.all.map(it => it.name))}</select></label>
+    <label>Your token <input type="password" id="token" required></label>
+    <button>Upload</button>
+    </form>
+    <p id="outcome" role="status"></p>
+    <noscript><p>Uploading and live updates need JavaScript.</p></noscript>
+    """
+}
+
+// Nothing is chosen at first, so that a lead can't send a default by oversight.
+fn options(values: [Str]) -> Html {
+  var all: Html = `<option value="">Choose…</option>`
+  for value in values { all.add("<option>{value}</option>") }
+  all
 }
 
 fn figures_section(all: [Figures]) -> Html {

@@ -277,3 +277,19 @@ test "an open dashboard is told of each upload, and is otherwise left alone" {
     }
   })
 }
+
+test "the dashboard's form has the fields and choices that an upload takes" {
+  with_server(() => {
+    body = anonymous().get("/").body
+    for name in ["log", "station", "season", "route_type"] {
+      expect body.contains("name=\"{name}\"")
+    }
+
+    for season in ["summer", "winter"] {
+      for route_type in ["domestic", "regional", "intercontinental", "charter"] {
+        expect body.contains("<option>{season}<") and body.contains("<option>{route_type}<")
+        expect upload_file(lead("ann"), header, "OSL", season, route_type).status() == 201
+      }
+    }
+  })
+}
