@@ -1,0 +1,128 @@
+#!/usr/bin/env python3
+"""Sends the largest logs that are allowed to the built server, kills it, and checks what it kept
+against Python's own statistics."""
+import json
+import math
+import os
+import random
+import statistics
+import subprocess
+import time
+import urllib.error
+import urllib.request
+from concurrent.futures import ThreadPoolExecutor
+
+URL = os.environ["URL"]
+TOKEN = "a-long-token-for-ann"
+MAX_READINGS = 20_000
+HEADER = "scale,reading,category,mass_kg,note\n"
+PADDING = "n" * 120  # With the longest scale name, this brings a log close to the 4 MiB allowed.
+
+# Each category's code, and the mean and deviation of its masses, in tenths of a kilogram.
+CATEGORIES = {
+    "adult_male": ("M", 880, 120),
+    "adult_female": ("F", 720, 90),
+    "child": ("C", 330, 50),
+    "carry_on_bag": ("B", 70, 45),
+}
+
+
+def start():
+    settings = {**os.environ, "LEAD_TOKENS": f"ann:{TOKEN}"}
+    server = subprocess.Popen([os.environ["PROGRAM"]], env=settings, stdout=subprocess.PIPE)
+    assert server.stdout.readline(), "the server didn't start"
+    return server
+
+
+def get(path):
+    with urllib.request.urlopen(URL + path, timeout=60) as response:
+        return response.read().decode()
+
+
+def upload(log):
+    """Returns how many readings were counted, repeated and rejected, or else the error's code."""
+    part = '--edge\r\ncontent-disposition: form-data; name="{}"{}\r\n\r\n{}\r\n'
+    fields = {"station": "OSL", "season": "winter", "route_type": "domestic"}
+    body = "".join(part.format(name, "", value) for name, value in fields.items())
+    body += part.format("log", '; filename="gate.csv"', log) + "--edge--\r\n"
+    headers = {
+        "authorization": f"Bearer {TOKEN}",
+        "content-type": "multipart/form-data; boundary=edge",
+    }
+    request = urllib.request.Request(URL + "/uploads", body.encode(), headers)
+    began = time.monotonic()
+    try:
+        with urllib.request.urlopen(request, timeout=60) as response:
+            reply = json.load(response)
+    except urllib.error.HTTPError as refusal:
+        return json.load(refusal)["error"]
+    print(f"{len(body):,} bytes took {time.monotonic() - began:.2f} s")
+    return reply["counted"], reply["repeated"], reply["rejected"]
+
+
+def draw_log(scale, masses, rng):
+    lines = [HEADER]
+    for number in range(MAX_READINGS):
+        name = rng.choices(list(CATEGORIES), weights=[9, 8, 2, 1])[0]
+        code, mean, deviation = CATEGORIES[name]
+        mass = min(max(round(rng.gauss(mean, deviation)), mean // 2 if code != "B" else 1), mean * 3)
+        masses[name].append(mass)
+        lines.append(f"{scale:-<64},{number},{code},{mass // 10}.{mass % 10},{PADDING}\n")
+    return "".join(lines)
+
+
+def check_figures(masses):
+    published = []
+    for figures in json.loads(get("/categories"))["categories"]:
+        sample = masses[figures["category"]]
+        mean = statistics.mean(sample)
+        required = math.ceil((1.96 * statistics.stdev(sample) / (0.01 * mean)) ** 2)
+        is_enough = len(sample) >= required
+        assert figures["count"] == len(sample) and figures["required"] == required, figures
+        assert figures["still_needed"] == max(required - len(sample), 0), figures
+        assert figures["standard_mass_kg"] == (math.ceil(mean / 10) if is_enough else None), figures
+        published.append(is_enough)
+    assert published == [True, True, True, False]
+
+
+def count_listed_rejections():
+    upload_id = json.loads(get("/uploads"))["uploads"][0]["id"]
+    count, cursor = 0, ""
+    while cursor is not None:
+        assert "Rejected lines" in get(f"/reports/{upload_id}?from={cursor}")
+        report = json.loads(get(f"/uploads/{upload_id}?from={cursor}"))
+        count, cursor = count + len(report["rejections"]), report["next"]
+    return count
+
+
+def main():
+    rng = random.Random(1)
+    masses = {name: [] for name in CATEGORIES}
+    logs = [draw_log(f"G{gate}", masses, rng) for gate in range(3)]
+    server = start()
+    try:
+        # Each log is sent twice at once.
+        with ThreadPoolExecutor(6) as pool:
+            tallies = sorted(pool.map(upload, logs + logs))
+        assert tallies == [(0, MAX_READINGS, 0)] * 3 + [(MAX_READINGS, 0, 0)] * 3, tallies
+
+        # These are the costliest files to parse.
+        assert upload(HEADER + "\n" * 4_190_000) == (0, 0, 0)
+        assert upload(HEADER + "," * 4_190_000) == (0, 0, 1)
+        assert upload(HEADER + "x\n" * 2_095_000) == "too_many_readings"
+        assert upload(HEADER + ("," * 208 + "\n") * MAX_READINGS) == (0, 0, MAX_READINGS)
+
+        server.kill()
+        server.wait()
+        server = start()
+        check_figures(masses)
+        assert count_listed_rejections() == MAX_READINGS
+        assert "Refused" in get("/") and len(get("/categories.csv").splitlines()) == 5
+
+        server.terminate()
+        assert server.wait(30) == 0
+    finally:
+        server.kill()
+
+
+main()
