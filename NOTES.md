@@ -23,3 +23,19 @@
 5. An implausible reading never moves a mean.
 6. A category's figures come from just the weighings that were counted in it.
 7. An upload is saved whole or not at all, and one that was acknowledged is never lost.
+
+## Other rules
+- The deviation is the sample's, with n − 1. The size that's required is worked out again at each
+  upload, so it can rise or fall, and a mass that was published can change or be refused again.
+- The mean is shown to the nearest 0.01 kg, but the standard mass comes from the exact mean. So a
+  mean that's shown as 80.00 can be published as 81.
+- A reading is known by its scale and number alone, whatever station it's uploaded under. Case and
+  surrounding spaces in a scale's name don't matter, and nor do zeros before a number.
+- If a scale and number come again with another category or mass, the first stands and the later
+  one is rejected. So a scale whose counter is reset needs a new name.
+- A rejected line doesn't use up its number, so a corrected log is counted. The line stays on its
+  upload's list, and is listed again under each upload that has it.
+- A line that can't be read is rejected by itself, and the rest of its log is counted. That includes
+  a mass with no decimal, which might be in tenths or cut short. A cell can't have a line break.
+- A rejected line's first 500 bytes are shown.
+- A log with a bad header, a bad form or too many readings is refused whole, and isn't recorded.

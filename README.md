@@ -1,3 +1,68 @@
 # Passenger Weight Survey
 
 An HTTP service that derives an airline's standard passenger masses from its survey's scale logs.
+A category's mass is its mean, rounded up to the whole kilogram. It's published once the category
+has (1.96 × deviation ÷ 1% of the mean)² weighings, and at least 30. Until then it's refused, with
+the number still needed.
+
+## Running it
+
+    stet build
+    LEAD_TOKENS=ann:[REDACTED] tmp/main
+
+`LEAD_TOKENS` has a name:token pair for each survey lead, with commas between them. Only a lead may
+upload, but **anyone who can reach the server may read it.** `HOST` and `PORT` say where it listens,
+and `DATA` is the folder for its data.
+
+The live dashboard and its upload form are at http://127.0.0.1:8080. Or, from a shell:
+
+    printf 'scale,reading,category,mass_kg\nOSL-1,1,M,88.4\nOSL-1,2,B,7.0\nOSL-1,3,F,671.0\n' > gate.csv
+    curl 127.0.0.1:8080/uploads -H 'Authorization: Bearer [REDACTED]' \
+      -F log=@gate.csv -F station=OSL -F season=winter -F route_type=domestic
+    curl 127.0.0.1:8080/categories.csv
+
+| Route | What it does |
+|-|-|
+| `POST /uploads` | Takes a log, and says how many readings were counted, repeated and rejected |
+| `GET /uploads` | Lists the uploads, newest first. For more, pass the reply's `next` as `?from=` |
+| `GET /uploads/:id` | Lists an upload's rejected lines and why, with pages in the same way |
+| `GET /categories`, `/categories.csv` | Each category's count, mean, progress and standard mass |
+| `GET /categories/:name/standard-mass` | The published mass, or 409 with `still_needed` |
+| `GET /events` | Sends the event `changed` at first, and after each upload |
+
+`station` is an airport's code, `season` is summer or winter, and `route_type` is domestic,
+regional, intercontinental or charter.
+
+## A scale's log
+A log is CSV, of up to 20,000 readings and 4 MiB. Its header names the four columns above, in any
+order, and may have others. `scale` is a name that no other scale in the survey has, and `reading`
+is that scale's number for the weighing. `mass_kg` always has one decimal, as in 82.0.
+
+| `category` | Or its code | Plausible masses |
+|-|-|-|
+| adult_male | M | 30.0 to 300.0 kg |
+| adult_female | F | 30.0 to 300.0 kg |
+| child | C | 5.0 to 100.0 kg |
+| carry_on_bag | B | 0.1 to 30.0 kg |
+
+## What's checked
+**Proved,** taking the store to work as it says:
+- A mass is published just when its sample has 30 weighings and is large enough for 1% error at 95%
+  confidence. Otherwise the number still needed is what's missing from the least such size, at the
+  present mean and deviation.
+- A published mass is the exact mean, rounded up to the whole kilogram.
+- Each category's totals follow its stored weighings, and no route edits or removes a weighing, a
+  rejected line or an upload.
+- A log that's accepted gives as many readings as it has lines, apart from its header and blank
+  lines. Each of those ends up stored as a weighing or listed as rejected.
+- Counting the same readings again moves no figure.
+
+**Checked as it runs:** a stored weighing is plausible for its category, and an upload's numbers of
+counted and rejected readings match the rows that were saved.
+
+**Only tested:** which logs are accepted, reading a line's cells, the mean that's shown, what the
+JSON, the CSV and the pages say, the live events, who may upload, uploads at the same time, and
+crashes and disk faults.
+
+**Not tested:** src/dashboard.js, which sends the form and refreshes the page, hasn't been run in a
+browser.
