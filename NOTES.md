@@ -37,5 +37,7 @@
   upload's list, and is listed again under each upload that has it.
 - A line that can't be read is rejected by itself, and the rest of its log is counted. That includes
   a mass with no decimal, which might be in tenths or cut short. A cell can't have a line break.
+- If a log's last column is the scale, the reading or the category, its last line is rejected unless
+  it ends with a line break. Otherwise reading 12, cut short, could be counted as reading 1 as well.
 - A rejected line's first 500 bytes are shown.
 - A log with a bad header, a bad form or too many readings is refused whole, and isn't recorded.

@@ -70,3 +70,24 @@ test "any logs give the figures of a plain list of first readings" (logs: List<L
     expect totals.sum_of_squares == masses.sum(mass => mass * mass)
   }
 }
+
+// A log that's copied while its scale is writing may end anywhere. Reading 12 mustn't then be
+// counted as reading 1 too, nor a "carry_on_bag" as a "c", which is a child.
+test "a log that's cut short and then sent whole counts each weighing once, as it was taken" {
+  var columns = [
+    ("scale", "G12"),
+    ("reading", "12"),
+    ("category", "carry_on_bag"),
+    ("mass_kg", "12.4"),
+    ("note", "late"),
+  ]
+  columns.swap(each(0..5), 4)
+  header = columns.map(column => column.0).join(",")
+  line = columns.map(column => column.1).join(",")
+
+  var state = State {}
+  cut = line.first_bytes(each(1..=line.size))
+  _ = count_lines(edit state, "cut", scale_log.parse("{header}\n{cut}"))
+  _ = count_lines(edit state, "whole", scale_log.parse("{header}\n{line}\n"))
+  expect Category.all.map(kind => state.sample(kind).sum) == [0, 0, 0, 124]
+}

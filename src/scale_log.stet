@@ -25,6 +25,7 @@ pub table Reason   | explanation: Str {
   too_light        | "The mass is below the category's plausible range."
   too_heavy        | "The mass is above the category's plausible range."
   number_taken     | "This scale and number were already counted, with another category or mass."
+  cut_short        | "The log may have been cut short here. If it's whole, end it with a line break."
 }
 
 pub type Content = reading(Reading) | rejected(Reason)
@@ -56,7 +57,13 @@ pub fn parse(log: Str) -> List<Line> {
     if text.is_blank() { continue }
     if header is some(columns) {
       if lines.size == max_readings { fail BadLog.too_many_readings }
-      content = parse_line(text, columns)
+      is_unended = at == texts.size - 1 and not log.ends_with("\n")
+      content: Content = if is_unended and can_hide_a_cut(columns) {
+        :rejected(:cut_short)
+      } else {
+        parse_line(text, columns)
+      }
+
       lines.push(Line { number: at + 1, text: text.first_bytes(max_shown_bytes), content })
     } else {
       header = parse_header(text) else fail BadLog.no_header
@@ -65,6 +72,13 @@ pub fn parse(log: Str) -> List<Line> {
 
   if header is none { fail BadLog.no_header }
   lines
+}
+
+// Whether a line could lose its end and still be read, as another reading. A cut shows if it takes
+// a whole cell or a mass's decimal, but the start of a scale, a number or a category may be valid.
+fn can_hide_a_cut(columns: Columns) -> Bool {
+  last = columns.count - 1
+  last == columns.scale or last == columns.number or last == columns.category
 }
 
 fn parse_header(text: Str) -> Columns? {

@@ -87,6 +87,20 @@ test "a log that's cut short never gives a reading that wasn't taken" {
   expect content_of(line.first_bytes(each(1..line.size))) is :rejected(_)
 }
 
+test "a last line needs its line break only if a cut in its last cell wouldn't show" {
+  (names, cells, needs_break) = each(
+    ("mass_kg,category,reading,scale", "82.4,M,1,G1", true),
+    ("mass_kg,category,scale,reading", "82.4,M,G1,1", true),
+    ("mass_kg,scale,reading,category", "82.4,G1,1,M", true),
+    ("scale,reading,category,mass_kg", "G1,1,M,82.4", false),
+    ("mass_kg,category,reading,scale,note", "82.4,M,1,G1,late", false),
+  )
+  whole = reading("G1", 1, :adult_male, 824)
+  unended: Content = if needs_break { :rejected(:cut_short) } else { whole }
+  expect parse("{names}\n{cells}\n{cells}").map(line => line.content) == [whole, unended]
+  expect parse("{names}\n{cells}{each("\n", "\r\n", "\n ")}")[0].content == whole
+}
+
 test "every mass reads back as it was written" (kind: Category, mass: Tenths, number: u32) {
   content = content_of("G1,{number},{kind.code},{mass / 10}.{mass % 10}")
   if kind.is_plausible(mass) {
