@@ -1,4 +1,6 @@
 // Counts a log's readings toward the survey.
+import ./category { Category }
+import ./sample
 import ./scale_log { Line, Reading }
 import ./state { Rejection, State, Tally, Weighing }
 
@@ -12,6 +14,36 @@ pub fn count_lines(edit state: State, upload_id: Str, lines: [Line]) -> Tally {
   // No reading is dropped unseen.
   claim if succeeds {
     every line in lines { is_counted(state, line) or is_listed(state, upload_id, line) }
+  }
+
+  // No weighing is made up: each new one is the first reading in this log with its scale and
+  // number.
+  claim if succeeds { weighings_come_from(old state, state, upload_id, lines) }
+
+  // No rejection is made up: each new one is a line of this log that isn't counted, and says why.
+  claim if succeeds { rejections_come_from(old state, state, upload_id, lines) }
+
+  // So a repeat is never listed as rejected. `scale_log.parse` gives each line its own number.
+  claim if succeeds and every j in 0..lines.size {
+    every i in 0..j { lines[i].number < lines[j].number }
+  } {
+    every line in lines {
+      if is_counted(state, line) {
+        state.rejections.row((upload_id, line.number))
+          == (old state).rejections.row((upload_id, line.number))
+      }
+    }
+  }
+
+  // The tally says how many rows were added, and so the rest of the lines were repeats.
+  claim if succeeds {
+    result.counted == state.weighings.sum_change(old state.weighings, _ => 1)
+      and result.rejected == state.rejections.sum_change(old state.rejections, _ => 1)
+  }
+
+  // A log is only refused if a category has no room for it.
+  claim if fails {
+    any kind: Category { state.samples.row(kind.name)?.count == sample.max_count }
   }
 
   // Once a log has been counted it has nothing new, and a log with nothing new moves no figure.
@@ -30,6 +62,10 @@ pub fn count_lines(edit state: State, upload_id: Str, lines: [Line]) -> Tally {
       (is_counted(state, done) or is_listed(state, upload_id, done)) and not is_new(state, done)
     }
 
+    invariant weighings_come_from(old state, state, upload_id, lines[..at])
+    invariant rejections_come_from(old state, state, upload_id, lines[..at])
+    invariant tally.counted == state.weighings.sum_change(old state.weighings, _ => 1)
+    invariant tally.rejected == state.rejections.sum_change(old state.rejections, _ => 1)
     invariant if every each_line in lines { not is_new(old state, each_line) } {
       tally.counted == 0
         and identical(state.samples, old state.samples)
@@ -66,6 +102,42 @@ spec fn is_listed(state: State, upload_id: Str, line: Line) -> Bool {
 // Whether it's a plausible reading whose scale has had nothing counted under that number.
 spec fn is_new(state: State, line: Line) -> Bool {
   line.content is :reading(reading) and state.weighings.row((reading.scale, reading.number)) is none
+}
+
+spec fn has_key(line: Line, key: (Text, Int)) -> Bool {
+  line.content is :reading(reading) and reading.scale == key.0 and reading.number == key.1
+}
+
+spec fn weighings_come_from(before: State, after: State, upload_id: Str, lines: [Line]) -> Bool {
+  every key: (Text, Int) {
+    if after.weighings.row(key) != before.weighings.row(key) {
+      before.weighings.row(key) is none
+        and after.weighings.row(key)?.upload_id == upload_id
+        and any at, line in lines {
+          has_key(line, key)
+            and is_counted(after, line)
+            and every earlier in lines[..at] { not has_key(earlier, key) }
+        }
+    }
+  }
+}
+
+spec fn rejections_come_from(before: State, after: State, upload_id: Str, lines: [Line]) -> Bool {
+  every key: (Text, Int) {
+    if after.rejections.row(key) != before.rejections.row(key) {
+      key.0 == upload_id and after.rejections.row(key) is some(rejection) and any line in lines {
+        line.number == key.1 and is_rejected_as(after, line, rejection)
+      }
+    }
+  }
+}
+
+spec fn is_rejected_as(state: State, line: Line, rejection: Rejection) -> Bool {
+  rejection.text == line.text and match line.content {
+    :rejected(reason) => rejection.reason == reason
+    :reading(_) =>
+      rejection.reason == :number_taken and not is_new(state, line) and not is_counted(state, line)
+  }
 }
 
 type Outcome = new(Reading) | repeat | rejected(scale_log.Reason)

@@ -1,5 +1,3 @@
-import ./category { Category }
-
 fn count(edit state: State, upload_id: Str, readings: Str) -> Tally {
   count_lines(edit state, upload_id, scale_log.parse("scale,reading,category,mass_kg\n{readings}"))
 }
