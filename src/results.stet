@@ -28,12 +28,27 @@ pub data Figures {
 pub Figures is Json { writes_null = true }
 Figures is csv.Csv
 
-// The JSON, the sheet and the dashboard all show these figures, and work out none of their own.
+spec fn Figures.describe(self, category: Category, sample: Sample) -> Bool {
+  @category == category
+    and @count == sample.count
+    and sample.has_mean(@mean_kg)
+    and @required == standard_mass.required_size(sample)
+    and match standard_mass.verdict(sample) {
+      :published(kg) => @standard_mass_kg == kg and @still_needed == 0
+      :refused(more) => @standard_mass_kg is none and @still_needed == more
+    }
+}
+
+// Every route shows these figures, and works out none of its own.
 fn figures_of(category: Category, sample: Sample) -> Figures {
-  claim result.category == category and result.count == sample.count
-  claim match standard_mass.verdict(sample) {
-    :published(kg) => result.standard_mass_kg == kg and result.still_needed == 0
-    :refused(more) => result.standard_mass_kg is none and result.still_needed == more
+  claim result.describe(category, sample)
+
+  // A reader never sees figures that contradict each other: a mass beside an unfinished sample, a
+  // finished sample with no mass, or a mass that's below the mean or over a kilogram above it.
+  claim result.still_needed == max(result.required - result.count, 0)
+  claim (result.standard_mass_kg is not none) == (result.count >= result.required)
+  claim if result.standard_mass_kg is some(kg) {
+    result.mean_kg is some(mean) and 100 * (kg - 1) <= mean.units <= 100 * kg
   }
 
   verdict = standard_mass.verdict(sample)
@@ -48,6 +63,9 @@ fn figures_of(category: Category, sample: Sample) -> Figures {
 }
 
 pub fn all_figures(state: State) -> List<Figures> {
+  claim result.size == Category.all.size
+  claim every at, category in Category.all { result[at].describe(category, state.sample(category)) }
+
   Category.all.map(category => figures_of(category, state.sample(category)))
 }
 

@@ -35,6 +35,15 @@ pub fn Sample.adding(self, mass: Tenths) -> Sample {
 
 // The mean to the nearest 0.01 kg, which is only for showing. An empty sample has none.
 pub fn Sample.mean_kg(self) -> MeanKg? {
+  claim @has_mean(result)
+
   if @count == 0 { return none }
   MeanKg.units(@sum * 10).div(@count, :half_up)
+}
+
+// Whether `mean` is within half a hundredth of a kilogram of the exact one, with a tie going up.
+// In hundredths, the exact mean is 10 * sum / count.
+pub spec fn Sample.has_mean(self, mean: MeanKg?) -> Bool {
+  kg = mean else return @count == 0
+  (2 * kg.units - 1) * @count <= 20 * @sum < (2 * kg.units + 1) * @count
 }

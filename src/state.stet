@@ -36,6 +36,8 @@ pub State is store.Tables
 pub const database = saved_state.Database<State>.new()
 
 pub fn State.sample(self, category: Category) -> Sample {
+  claim if @samples.row(category.name) is some(saved) { result == saved } else { result.count == 0 }
+
   @samples.get(category.name) else Sample.empty()  // It has no row until its first weighing.
 }
 
