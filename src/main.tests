@@ -90,6 +90,31 @@ test "a mass is refused until enough weighings are uploaded, and is then rounded
   })
 }
 
+test "each category's standard mass is its own, and agrees with the list" {
+  with_server(() => {
+    masses = [
+      ("adult_male", "88.1", 89),
+      ("adult_female", "70.0", 70),
+      ("child", "34.9", 35),
+      ("carry_on_bag", "6.5", 7),
+    ]
+    for at, (name, mass, kg) in masses {
+      path = "/categories/{name}/standard-mass"
+      _ = upload(List.filled_by(29, number => "G{at},{number},{name},{mass}\n").join(""))
+      refusal = anonymous().get(path)
+      expect refusal.status() == 409
+      expect refusal.body
+        == `{"error":"sample_too_small","message":"The sample is too small. It needs 1 more weighing.","still_needed":1}`
+
+      _ = upload("G{at},29,{name},{mass}")
+      published = anonymous().get(path)
+      expect published.status() == 200
+      expect published.body == "\{\"category\":\"{name}\",\"standard_mass_kg\":{kg}}"
+      expect anonymous().get("/categories").int_at("categories.{at}.standard_mass_kg") == kg
+    }
+  })
+}
+
 test "an upload is recorded with its lead, station, season and route type" {
   with_server(() => {
     reply =

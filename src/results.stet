@@ -88,19 +88,32 @@ fn download(_: Anyone, request: Request) -> http.Response {
 data Published is Json { category: Category, standard_mass_kg: Int }
 data Refusal is Json { error: Text, message: Text, still_needed: Int }
 
-// A refusal has a status of its own, so that a program which loads the mass can't overlook it.
 fn show_standard_mass(_: Anyone, request: Request, name: Str) -> http.Response {
+  claim before mass_reply(_, category) { category.name == name }
+
   category = error.found(Category.from_name(name))
-  match standard_mass.verdict(database.read(request, state => state.sample(category))) {
-    :published(kg) => http.json_of(200, Published { category, standard_mass_kg: kg })
-    :refused(more) => {
-      message =
-        "The sample is too small. It needs {more.with_noun("more weighing", "more weighings")}."
-      http.json(409, json.encode(Refusal {
-        error: "sample_too_small",
-        message,
-        still_needed: more,
-      }))
-    }
+  database.read(request, state => mass_reply(state, category))
+}
+
+// A refusal has a status of its own, so that a program which loads the mass can't overlook it.
+fn mass_reply(state: State, category: Category) -> http.Response {
+  spec verdict = standard_mass.verdict(state.sample(category))
+  claim result.status == if verdict is :published(_) { 200 } else { 409 }
+
+  // The body that's written has that verdict's mass, or its number of weighings still needed.
+  claim match verdict {
+    :published(kg) => last http.json_of<Published>(_, body) returned _
+      and body.category == category
+      and body.standard_mass_kg == kg
+    :refused(more) => last json.encode<Refusal>(body) returned _ and body.still_needed == more
   }
+
+  Figures { still_needed, standard_mass_kg, .. } = figures_of(category, state.sample(category))
+  if standard_mass_kg is some(kg) {
+    return http.json_of(200, Published { category, standard_mass_kg: kg })
+  }
+
+  missing = still_needed.with_noun("more weighing", "more weighings")
+  message = "The sample is too small. It needs {missing}."
+  http.json(409, json.encode(Refusal { error: "sample_too_small", message, still_needed }))
 }
