@@ -12,6 +12,8 @@ pub table Category | title: Str     | code: Str | lightest: Tenths | heaviest: T
 
 // Finds a category by its code or its name, in any case: "M", "adult_male" or "Adult male".
 pub fn named(label: Str) -> Category? {
+  claim result == meant_by(label)
+
   Category.all.first_where(category => {
     label.equals_no_case_ascii(category.code)
       or label.equals_no_case_ascii(category.name)
@@ -20,11 +22,30 @@ pub fn named(label: Str) -> Category? {
 }
 
 pub fn Category.is_plausible(self, tenths: Int) -> Bool {
-  claim result == match self {
-    :adult_male | :adult_female => 300 <= tenths <= 3_000
-    :child => 50 <= tenths <= 1_000
-    :carry_on_bag => 1 <= tenths <= 300
-  }
+  claim result == (plausible_range(self).0 <= tenths <= plausible_range(self).1)
 
   @lightest <= tenths <= @heaviest
+}
+
+// The claims take the labels and the ranges from here, so a slip in the table doesn't change them.
+pub spec fn meant_by(label: [u8]) -> Category? {
+  if is_one_of(label, "M", "adult_male", "adult male") { return :adult_male }
+  if is_one_of(label, "F", "adult_female", "adult female") { return :adult_female }
+  if is_one_of(label, "C", "child", "child") { return :child }
+  if is_one_of(label, "B", "carry_on_bag", "carry-on bag") { return :carry_on_bag }
+  none
+}
+
+spec fn is_one_of(label: [u8], code: [u8], name: [u8], title: [u8]) -> Bool {
+  label.equals_no_case_ascii(code)
+    or label.equals_no_case_ascii(name)
+    or label.equals_no_case_ascii(title)
+}
+
+pub spec fn plausible_range(category: Category) -> (Int, Int) {
+  match category {
+    :adult_male | :adult_female => (300, 3_000)
+    :child => (50, 1_000)
+    :carry_on_bag => (1, 300)
+  }
 }

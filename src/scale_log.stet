@@ -1,4 +1,6 @@
 // Reads a scale's log, which is CSV with a header and then one reading on each line.
+part log_format
+
 import csv
 import ./category { Category, Tenths }
 
@@ -100,6 +102,11 @@ fn only_place(names: [Text], wanted: Str) -> Size? {
 
 // Returns none if the line isn't valid CSV.
 fn cells_of(text: Str) -> List<Text>? {
+  claim (result is none) == (cells_in(text) is none)
+  claim if result is some(cells) and cells_in(text) is some(written) {
+    cells.size == written.size and every at, cell in cells { cell.bytes == written[at] }
+  }
+
   var reader = csv.reader(text, ',')
   reader.max_cells = max_columns
   has_row = reader.next() catch csv.ParseError(_) { return none }
@@ -107,6 +114,8 @@ fn cells_of(text: Str) -> List<Text>? {
 }
 
 fn parse_line(text: Str, columns: Columns) -> Content {
+  claim result.is_read_from(text, columns)
+
   cells = cells_of(text) else return :rejected(:malformed_line)
   if cells.size != columns.count { return :rejected(:malformed_line) }
 
@@ -120,11 +129,16 @@ fn parse_line(text: Str, columns: Columns) -> Content {
 }
 
 fn parse_scale(text: Str) -> Scale? {
+  claim (result is not none) == is_scale(text)
+  claim if result is some(scale) { is_upper_case_of(scale, text) }
+
   if not text.bytes.all(byte => byte is ' '..='~') { return none }
   Scale.of(text.upper_ascii())
 }
 
 fn parse_whole(text: Str) -> Int? {
+  claim result == number_in(text)
+
   if not text.bytes.all(byte => byte.is_digit()) { return none }
   text.to_int()
 }
@@ -132,6 +146,8 @@ fn parse_whole(text: Str) -> Int? {
 // The decimal is required. Without it, 25 could be a bag of 25 kg, one of 25 tenths, or the start
 // of 25.7 in a file that was cut short.
 fn parse_tenths(text: Str) -> Int? {
+  claim result == tenths_in(text)
+
   (whole, fraction) = text.cut('.')
   tenth = try fraction
   if tenth.size != 1 or not tenth[0].is_digit() { return none }

@@ -1,0 +1,64 @@
+// What a scale's log means, as README.md gives it. Only claims use this, and it calls none of the
+// parser's code, so that one slip can't change both.
+part of scale_log
+
+// A line's cells, by the csv library's own account of CSV. It's none if the line isn't valid.
+spec fn cells_in(text: [u8]) -> List<List<u8>>? {
+  record = csv.skip_to_record(csv.without_bom(text, true), false)
+  if record == "" or not csv.is_record(record, ',', 1_000) { return none }
+  csv.cells_of(record, ',')
+}
+
+spec fn is_scale(cell: [u8]) -> Bool {
+  1 <= cell.size <= 64 and every byte in cell { ' ' <= byte <= '~' }
+}
+
+spec fn is_upper_case_of(name: [u8], cell: [u8]) -> Bool {
+  name.size == cell.size and every at in 0..cell.size { name[at] == cell[at].upper_ascii() }
+}
+
+spec fn are_digits(cell: [u8]) -> Bool {
+  every byte in cell { '0' <= byte <= '9' }
+}
+
+spec fn fits_in_int(number: Int) -> Bool { -(1 << 63) <= number < (1 << 63) }
+
+spec fn number_in(cell: [u8]) -> Int? {
+  if cell.size == 0 or not are_digits(cell) { return none }
+  number = value_of_digits(cell, 10)
+  if fits_in_int(number) { number } else { none }
+}
+
+// A mass has a sign or none, any whole kilograms, a point and one more digit.
+spec fn tenths_in(cell: [u8]) -> Int? {
+  point = cell.size - 2
+  if point < 0 or cell[point] != '.' or not '0' <= cell[point + 1] <= '9' { return none }
+  kilograms = cell[Int(cell[0] == '-' or cell[0] == '+')..point]
+  if not are_digits(kilograms) { return none }
+  size = 10 * value_of_digits(kilograms, 10) + (cell[point + 1] - '0')
+  tenths = if cell[0] == '-' { -size } else { size }
+  if fits_in_int(tenths) { tenths } else { none }
+}
+
+// A line that passes every test is read just as it's written. Any other is rejected for the first
+// one that it fails.
+spec fn Content.is_read_from(self, text: [u8], columns: Columns) -> Bool {
+  cells = cells_in(text) else return self is :rejected(:malformed_line)
+  if cells.size != columns.count { return self is :rejected(:malformed_line) }
+
+  scale = cells[columns.scale].trim()
+  if not is_scale(scale) { return self is :rejected(:bad_scale) }
+  number = number_in(cells[columns.number].trim()) else return self is :rejected(:bad_number)
+  kind = category.meant_by(cells[columns.category].trim())
+    else return self is :rejected(:unknown_category)
+  mass = tenths_in(cells[columns.mass].trim()) else return self is :rejected(:bad_mass)
+
+  (lightest, heaviest) = category.plausible_range(kind)
+  if mass < lightest { return self is :rejected(:too_light) }
+  if mass > heaviest { return self is :rejected(:too_heavy) }
+  self is :reading(reading)
+    and is_upper_case_of(reading.scale, scale)
+    and reading.number == number
+    and reading.category == kind
+    and reading.mass == mass
+}
