@@ -2,11 +2,56 @@
 // parser's code, so that one slip can't change both.
 part of scale_log
 
+// The header is the first line that isn't blank.
+spec fn header_of(texts: [Str]) -> Columns? {
+  columns_in(texts[try texts.find_where(text => not text.is_blank())])
+}
+
+// Whether the line at this index is below the header, and isn't blank.
+spec fn has_reading_at(texts: [Str], at: Int) -> Bool {
+  0 <= at < texts.size
+    and not texts[at].is_blank()
+    and texts.find_where(text => not text.is_blank()) is some(header)
+    and header < at
+}
+
+// Whether this is what the log says on the line with this one's number.
+spec fn Line.is_from(self, texts: [Str], has_last_break: Bool, columns: Columns) -> Bool {
+  if not has_reading_at(texts, @number - 1) { return false }
+  written = texts[@number - 1]
+  if @text != written.first_bytes(500) { return false }
+
+  could_be_cut = [columns.scale, columns.number, columns.category].has(columns.count - 1)
+  if @number == texts.size and not has_last_break and could_be_cut {
+    return @content is :rejected(:cut_short)
+  }
+
+  @content.is_read_from(written, columns)
+}
+
 // A line's cells, by the csv library's own account of CSV. It's none if the line isn't valid.
 spec fn cells_in(text: [u8]) -> List<List<u8>>? {
   record = csv.skip_to_record(csv.without_bom(text, true), false)
   if record == "" or not csv.is_record(record, ',', 1_000) { return none }
   csv.cells_of(record, ',')
+}
+
+// The columns that a header names. It's none unless it names each of the four just once.
+spec fn columns_in(text: [u8]) -> Columns? {
+  names = try cells_in(text)
+  if names.size > 1_000 { return none }
+  Columns {
+    count: names.size,
+    scale: try place_of(names, "scale"),
+    number: try place_of(names, "reading"),
+    category: try place_of(names, "category"),
+    mass: try place_of(names, "mass_kg"),
+  }
+}
+
+spec fn place_of(names: [List<u8>], wanted: [u8]) -> Int? {
+  if names.count(name => name.trim().equals_no_case_ascii(wanted)) != 1 { return none }
+  names.find_where(name => name.trim().equals_no_case_ascii(wanted))
 }
 
 spec fn is_scale(cell: [u8]) -> Bool {
@@ -61,4 +106,14 @@ spec fn Content.is_read_from(self, text: [u8], columns: Columns) -> Bool {
     and reading.number == number
     and reading.category == kind
     and reading.mass == mass
+}
+
+// The parser lowers each name's case and then compares it, which finds the same column.
+proof fn finds_the_same_place(names: [Text], written: [List<u8>], wanted: Str) {
+  require names.size == written.size
+  require every at, name in names {
+    (name == wanted) == written[at].trim().equals_no_case_ascii(wanted)
+  }
+
+  claim only_place(names, wanted) == place_of(written, wanted)
 }

@@ -49,12 +49,61 @@ pub fn parse(log: Str) -> List<Line> {
     result.size == log.lines().count(text => not text.is_blank()) - 1
   }
 
+  // Each of the others comes once, in order, and is read as it's written.
+  claim if succeeds {
+    every at in 0..log.lines().size {
+      if has_reading_at(log.lines(), at) {
+        any line in result { line.number == at + 1 }
+      }
+    }
+  }
+
+  claim if succeeds {
+    every j in 0..result.size {
+      every i in 0..j { result[i].number < result[j].number }
+    }
+  }
+
+  claim if succeeds {
+    header_of(log.lines()) is some(columns)
+      and every line in result { line.is_from(log.lines(), log.ends_with("\n"), columns) }
+  }
+
+  // A log is refused for its header or its length, and for nothing else.
+  claim if header_of(log.lines()) is none {
+    fails :no_header
+  } else if log.lines().count(text => not text.is_blank()) - 1 > 20_000 {
+    fails :too_many_readings
+  } else {
+    succeeds
+  }
+
   texts = log.lines()
   var header: Columns? = none, lines = List<Line>()
   for at, text in texts {
     invariant texts[..at].count(each => not each.is_blank())
       == if header is none { 0 } else { lines.size + 1 }
     invariant if header is none { lines.is_empty() }
+    invariant lines.size <= max_readings
+    invariant if header is some(columns) {
+      header_of(texts) == columns
+        and texts.find_where(each => not each.is_blank()) is some(first)
+        and first < at
+        and every line in lines { line.is_from(texts, log.ends_with("\n"), columns) }
+    } else {
+      every each in texts[..at] { each.is_blank() }
+    }
+
+    invariant every line in lines { line.number <= at }
+    invariant every j in 0..lines.size {
+      every i in 0..j { lines[i].number < lines[j].number }
+    }
+
+    invariant every done in 0..at {
+      if has_reading_at(texts, done) {
+        any line in lines { line.number == done + 1 }
+      }
+    }
 
     if text.is_blank() { continue }
     if header is some(columns) {
@@ -84,7 +133,14 @@ fn can_hide_a_cut(columns: Columns) -> Bool {
 }
 
 fn parse_header(text: Str) -> Columns? {
+  claim result == columns_in(text)
+
   names = (try cells_of(text)).map(name => name.trim().lower_ascii())
+  spec written = cells_in(text) else []
+  proof finds_the_same_place(names, written, "scale")
+  proof finds_the_same_place(names, written, "reading")
+  proof finds_the_same_place(names, written, "category")
+  proof finds_the_same_place(names, written, "mass_kg")
   Columns {
     count: names.size,
     scale: try only_place(names, "scale"),
