@@ -13,6 +13,9 @@ import ./state { database }
 import ./uploads
 
 fn add_routes(edit router: http.Router<Text>) {
+  // A route that can save is never open to someone who isn't signed in as a lead.
+  claim before http.Router.adds(_, route, _) { route.entry is :credential or not route.writes }
+
   dashboard.add_routes(edit router)
   results.add_routes(edit router)
   uploads.add_routes(edit router)

@@ -80,10 +80,15 @@ pub State is saved_state.Stored {
 
     tallies_match = uploads.total_change(before.uploads, upload => upload.tally.counted)
         == weighings.total_change(before.weighings, _ => 1)
-      and uploads.all_changes(before.uploads, (id, _, upload) => {
-        upload?.tally.rejected == rejections.count_under(id)
-      })
+      and uploads.total_change(before.uploads, upload => upload.tally.rejected)
+        == rejections.total_change(before.rejections, _ => 1)
+    kept_tallies_match = tx.keeps_rule("an upload's tally matches what was saved", tallies_match)
+    proved require kept_tallies_match
 
-    tx.guard_rule("an upload's tally matches what was saved", tallies_match)
+    are_listed = uploads.all_changes(before.uploads, (id, _, upload) => {
+      upload?.tally.rejected == rejections.count_under(id)
+    })
+
+    tx.guard_rule("an upload's rejected lines are listed under it", are_listed)
   }
 }

@@ -57,4 +57,15 @@ test "an upload's tally matches what was saved" {
   rule = "an upload's tally matches what was saved"
   expect rule_broken_by(state => state.rejections.remove(("b", 3))) == rule
   expect rule_broken_by(state => state.uploads.put("b", upload_of(Tally { rejected: 1 }))) == rule
+
+  // A line that's listed under no upload would never be seen.
+  stray = Rejection { text: "?", reason: :malformed_line }
+  expect rule_broken_by(state => state.rejections.insert(("nobody", 2), stray)) == rule
+}
+
+test "an upload's rejected lines are listed under it" {
+  expect rule_broken_by(state => {
+    state.rejections.remove(("b", 3))
+    state.rejections.insert(("a", 4), Rejection { text: "?", reason: :malformed_line })
+  }) == "an upload's rejected lines are listed under it"
 }

@@ -93,6 +93,12 @@ fn show(_: Anyone, request: Request, id: Str, wanted: Wanted) -> Report {
 }
 
 fn add(lead: SignedIn<Text>, request: Request, form: multipart.Form) -> Response {
+  // What's counted is the whole of the form's only file, as `lines_of` reads it.
+  claim before lines_of(content) { form.files is [sent] and content == sent.content }
+  claim before counting.count_lines(_, _, counted) {
+    any lines_of(_) returned read_lines { read_lines == counted }
+  }
+
   station = Station.of(field(form, "station").upper_ascii())
     else fail error.bad_request("station must be an airport's code of 3 or 4 characters")
   season = Season.from_name(field(form, "season"))
@@ -125,6 +131,9 @@ fn field(form: multipart.Form, name: Str) -> Text { (form.fields.get(name) else 
 
 // A byte that isn't UTF-8 spoils at most its own line, which is then rejected.
 fn lines_of(log: [u8]) -> List<Line> {
+  claim before scale_log.parse(text) { text == log.utf8_lossy() }
+  claim if succeeds { last scale_log.parse returned lines and result == lines }
+
   scale_log.parse(log.utf8_lossy()) catch problem {
     fail match problem {
       :no_header => error.bad_request(
