@@ -303,6 +303,17 @@ test "an open dashboard is told of each upload, and is otherwise left alone" {
   })
 }
 
+// test/dashboard.sh runs the script, but only where Node is installed.
+test "each element that the script looks up is on the dashboard, once" {
+  with_server(() => {
+    page = anonymous().get("/").body
+    script = anonymous().get("/dashboard.js").body
+    lookups = script.split_text(`getElementById("`).list()
+    expect lookups.size > 1 and lookups.size == script.count("getElementById") + 1
+    for lookup in lookups[1..] { expect page.count(" id=\"{lookup.cut('"').0}\"") == 1 }
+  })
+}
+
 test "the dashboard's form has the fields and choices that an upload takes" {
   with_server(() => {
     body = anonymous().get("/").body

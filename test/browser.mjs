@@ -1,0 +1,144 @@
+// A stand-in for a browser, with only what src/dashboard.js uses. It builds its elements from the
+// page that the server sends, so the script finds nothing that a real page wouldn't have.
+import assert from "node:assert/strict";
+import vm from "node:vm";
+
+class Element {
+  children = [];
+  listeners = {};
+  value = "";
+
+  constructor(tag, attributes = {}, parent = null) {
+    Object.assign(this, { tag, attributes, parent });
+  }
+
+  get textContent() {
+    return this.children.map(child => child.textContent).join("");
+  }
+
+  set textContent(text) {
+    this.children = [{ textContent: text }];
+  }
+
+  descendants() {
+    const elements = this.children.filter(child => child instanceof Element);
+    return elements.flatMap(child => [child, ...child.descendants()]);
+  }
+
+  getElementById(id) {
+    return this.descendants().find(element => element.attributes.id === id) ?? null;
+  }
+
+  replaceWith(other) {
+    this.parent.children[this.parent.children.indexOf(this)] = other;
+    other.parent = this.parent;
+  }
+
+  addEventListener(type, listener) {
+    this.listeners[type] = listener;
+  }
+}
+
+// This only reads HTML as the server writes it, with quoted values and every element closed.
+function parseHtml(html) {
+  const document = new Element("document");
+  let open = document;
+  for (const [, slash, tag, rest, text] of html.matchAll(/<(\/?)(!?\w+)([^>]*)>|([^<]+)/g)) {
+    if (text) {
+      open.children.push({ textContent: text });
+    } else if (slash) {
+      assert.equal(tag, open.tag, "the page closes an element that isn't open");
+      open = open.parent;
+    } else {
+      const pairs = [...rest.matchAll(/([\w-]+)(?:=(["'])(.*?)\2)?/g)];
+      const attributes = Object.fromEntries(pairs.map(([, name, , value]) => [name, value ?? ""]));
+      const element = new Element(tag, attributes, open);
+      open.children.push(element);
+      if (!["!doctype", "meta", "input"].includes(tag)) open = element;
+    }
+  }
+  return document;
+}
+
+// Fails if the page's security policy would stop a browser from using the page's own server.
+function checkPolicy(response, directive) {
+  const policy = response.headers.get("content-security-policy") ?? "";
+  const sourcesFor = name => policy.match(new RegExp(`(?:^|; *)${name} ([^;]*)`))?.[1];
+  const sources = sourcesFor(directive) ?? sourcesFor("default-src") ?? "'self'";
+  assert.ok(sources.includes("'self'"), `the page's policy blocks ${directive}: ${policy}`);
+}
+
+class PageFormData extends FormData {
+  constructor(form) {
+    super();
+    assert.equal(form.tag, "form");
+    for (const { attributes, value } of form.descendants()) {
+      if (attributes.name) this.append(attributes.name, value);
+    }
+  }
+}
+
+async function readEvents(response, dispatch) {
+  let unread = "";
+  for await (const text of response.body.pipeThrough(new TextDecoderStream())) {
+    const events = (unread + text).split("\n\n");
+    unread = events.pop();
+
+    // A browser ignores an event that has no data.
+    for (const event of events.filter(event => /^data\b/m.test(event))) {
+      dispatch(event.match(/^event: ?(.*)$/m)?.[1] ?? "message");
+    }
+  }
+}
+
+// Loads a page and runs its script. A test may set the tab's `deliver`, to delay or replace the
+// responses that the script fetches.
+export async function openTab(href) {
+  const response = await fetch(href);
+  checkPolicy(response, "script-src");
+  checkPolicy(response, "connect-src");
+  const document = parseHtml(await response.text());
+  const tab = { document, streams: new Set(), deliver: response => response };
+
+  class EventSource extends EventTarget {
+    #ending = new AbortController();
+
+    constructor(path) {
+      super();
+      tab.streams.add(this);
+      const { signal } = this.#ending;
+      const dispatch = type => signal.aborted || this.dispatchEvent(new Event(type));
+      fetch(new URL(path, href), { signal })
+        .then(response => readEvents(response, dispatch))
+        .catch(() => {}) // However a stream ends, the script is told of an error.
+        .then(() => dispatch("error"));
+    }
+
+    close() {
+      tab.streams.delete(this);
+      this.#ending.abort();
+    }
+  }
+
+  const globals = {
+    document,
+    location: { href },
+    EventSource,
+    FormData: PageFormData,
+    DOMParser: class {
+      parseFromString = parseHtml;
+    },
+    setTimeout: (action, ms) => setTimeout(action, ms / 30), // so that a retry comes sooner
+    fetch: async (path, options = {}) => {
+      const site = { origin: new URL(href).origin, "sec-fetch-site": "same-origin" };
+      const headers = { ...site, ...options.headers };
+      return tab.deliver(await fetch(new URL(path, href), { ...options, headers }));
+    },
+  };
+
+  const { src } = document.descendants().find(element => element.tag === "script").attributes;
+  const script = await fetch(new URL(src, href));
+  assert.match(script.headers.get("content-type"), /^text\/javascript/);
+  vm.runInNewContext(`"use strict"; ${await script.text()}`, globals, src);
+  return tab;
+}

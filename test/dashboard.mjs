@@ -1,0 +1,145 @@
+// Uses the dashboard as a survey lead would. dashboard.sh runs this. The scenes share one server and
+// two tabs, so each goes on from the one before.
+import assert from "node:assert/strict";
+import { spawn } from "node:child_process";
+import { once } from "node:events";
+import { setTimeout as sleep } from "node:timers/promises";
+import { isDeepStrictEqual } from "node:util";
+import { openTab } from "./browser.mjs";
+
+const token = "a-long-token-for-ann";
+const header = "scale,reading,category,mass_kg\n";
+const staleNotice = "These figures may be out of date. Reconnecting…";
+
+let server;
+process.on("exit", () => server?.kill("SIGKILL"));
+
+async function start() {
+  const env = { ...process.env, LEAD_TOKENS: `ann:${token}` };
+  server = spawn(process.env.PROGRAM, { env, stdio: ["ignore", "pipe", "inherit"] });
+  await once(server.stdout, "data");
+}
+
+async function kill() {
+  server.kill("SIGKILL");
+  await once(server, "exit");
+}
+
+async function becomes(read, expected) {
+  const deadline = Date.now() + 30_000;
+  while (!isDeepStrictEqual(read(), expected) && Date.now() < deadline) await sleep(10);
+  assert.deepEqual(read(), expected);
+}
+
+// The scenes find things by what a person sees, and never by an id, as those are under test.
+const all = (within, tag) => within.descendants().filter(element => element.tag === tag);
+const withText = (within, tag, text) => all(within, tag).find(it => it.textContent.startsWith(text));
+const field = (tab, label) => withText(tab.document, "label", label).descendants()[0];
+const rowOf = (tab, title) => withText(tab.document, "tr", title);
+const menCounted = tab => Number(all(rowOf(tab, "Adult male"), "td")[0].textContent);
+
+function messages(tab) {
+  const statuses = all(tab.document, "p").filter(it => it.attributes.role === "status");
+  return statuses.map(it => it.textContent).filter(text => text !== "");
+}
+
+// Fills in the form and sends it. Returns once the script has said how that went.
+async function submit(tab, log, changes = {}) {
+  const values = {
+    "Scale log": new File([log], "gate.csv"),
+    "Station": "osl",
+    "Season": "winter",
+    "Route type": "charter",
+    "Your token": ` ${token} `,
+    ...changes,
+  };
+  for (const [label, value] of Object.entries(values)) field(tab, label).value = value;
+
+  const event = new Event("submit", { cancelable: true });
+  const sent = all(tab.document, "form")[0].listeners.submit(event);
+  assert.ok(event.defaultPrevented, "the browser would send the form too, without the token");
+  assert.equal(messages(tab)[0], "Uploading…");
+  await sent;
+}
+
+const man = number => `G1,${number},M,80.0\n`;
+
+const scenes = {
+  async "an upload is reported, and shows on every open dashboard"(lead, watcher) {
+    await submit(lead, header + man(1) + man(2) + man(3) + man(1) + man(2) + "G1,4,M,800.0\n");
+    assert.deepEqual(messages(lead), ["gate.csv: 3 counted, 2 counted before, 1 rejected."]);
+    for (const tab of [lead, watcher]) {
+      await becomes(() => menCounted(tab), 3);
+      const cells = all(rowOf(tab, "gate.csv"), "td").map(cell => cell.textContent);
+      assert.deepEqual(cells.slice(2), ["OSL", "winter", "charter", "3", "2", "1 rejected"]);
+    }
+  },
+
+  async "a refresh leaves a half-filled form alone"(lead, watcher) {
+    field(watcher, "Station").value = "BG";
+    await submit(lead, header + man(4));
+    await becomes(() => menCounted(watcher), 4);
+    assert.equal(field(watcher, "Station").value, "BG");
+  },
+
+  async "the token isn't among the form's fields, which a browser may send by itself"(lead) {
+    assert.equal(field(lead, "Your token").attributes.name, undefined);
+  },
+
+  async "a refused upload says why"(lead) {
+    await submit(lead, header + man(5), { "Your token": "a-long-token-for-eve" });
+    assert.deepEqual(messages(lead), ["That isn't a survey lead's token."]);
+    await submit(lead, header + man(5), { "Season": "" });
+    assert.deepEqual(messages(lead), ["The upload failed: season must be summer or winter"]);
+    await submit(lead, header + "x\n".repeat(20_001));
+    assert.deepEqual(messages(lead), [
+      "The upload failed: a log may have 20000 readings, so split this one",
+    ]);
+  },
+
+  async "a refresh that fails is owned up to, and made up for"(lead, watcher) {
+    watcher.deliver = () => new Response("busy", { status: 503 });
+    await submit(lead, header + man(5));
+    await becomes(() => [menCounted(watcher), messages(watcher)], [4, [staleNotice]]);
+    watcher.deliver = response => response;
+    await becomes(() => [menCounted(watcher), messages(watcher)], [5, []]);
+  },
+
+  async "a slow refresh doesn't replace a newer one"(lead, watcher) {
+    let release;
+    watcher.deliver = response => {
+      watcher.deliver = next => next;
+      return new Promise(resolve => (release = () => resolve(response)));
+    };
+
+    await submit(lead, header + man(6));
+    await becomes(() => release !== undefined, true);
+    await submit(lead, header + man(7));
+    await becomes(() => menCounted(lead), 7);
+    await sleep(200); // A second refresh that didn't wait its turn would finish now.
+    release();
+    await sleep(200);
+    await becomes(() => menCounted(watcher), 7);
+  },
+
+  async "the page says when the server is gone, and catches up when it's back"(lead, watcher) {
+    await kill();
+    for (const tab of [lead, watcher]) await becomes(() => messages(tab).at(-1), staleNotice);
+    await submit(lead, header + man(8));
+    assert.equal(messages(lead)[0], "No answer came. It's safe to send it again.");
+
+    await start();
+    await submit(lead, header + man(8));
+    await becomes(() => [menCounted(watcher), messages(watcher), watcher.streams.size], [8, [], 1]);
+  },
+};
+
+await start();
+const tabs = [await openTab(`${process.env.URL}/`), await openTab(`${process.env.URL}/`)];
+for (const [title, scene] of Object.entries(scenes)) {
+  console.log(title);
+  await scene(...tabs);
+}
+
+await kill();
+process.exit(0); // The tabs would go on trying to reconnect.
