@@ -170,7 +170,12 @@ test "a bad form or a file that isn't a log is refused, and nothing is counted" 
       :file("other", "b.csv", "text/csv", log),
     ]
     expect post_form(ann, fields + two_files).status() == 400
-    expect men_counted() == 0
+    for at in 0..fields.size {
+      expect post_form(ann, fields[..at] + fields[at + 1..] + two_files[..1]).status() == 400
+    }
+
+    expect upload(men(1, 1) + "\n".repeat(4 << 20)).status() == 413
+    expect men_counted() == 0 and anonymous().get("/uploads").int_at("uploads.size") == 0
   })
 }
 
@@ -198,6 +203,22 @@ test "whatever fails, a log is saved whole or not at all, and sending it again i
     }
 
     expect men_counted() == 10
+  })
+}
+
+test "whatever fails, an upload keeps its record and its rejected lines along with its weighings" {
+  with_server(() => {
+    reply = simulate(() => upload(men(1, 2) + "G1,3,M,0.0"))
+    power_loss()
+    start([])
+    listed = anonymous().get("/uploads")
+    if listed.int_at("uploads.size") == 0 {
+      expect men_counted() == 0 and reply.end is not :status(201)
+    } else {
+      expect men_counted() == 2 and listed.int_at("uploads.size") == 1
+      report = anonymous().get("/uploads/{listed.text_at("uploads.0.id")}")
+      expect report.text_at("rejections.0.text") == "G1,3,M,0.0"
+    }
   })
 }
 
@@ -239,6 +260,10 @@ test "uploads are listed newest first, a page at a time" {
     expect first.int_at("uploads.size") == 50 and first.text_at("uploads.0.id") == ids[50]
     expect anonymous().get("/uploads?from={first.text_at("next")}").text_at("uploads.0.id")
       == ids[0]
+
+    older = "/?from={first.text_at("next")}"
+    expect anonymous().get("/").body.contains(older)
+    expect anonymous().get(older).body.count("gate.csv") == 1
   })
 }
 
@@ -287,6 +312,21 @@ test "the dashboard links to an upload's rejected lines, which are shown as text
   })
 }
 
+test "a file's name is shown as text" {
+  with_server(() => {
+    id = post_form(lead("ann"), [
+      :field("station", "OSL"),
+      :field("season", "winter"),
+      :field("route_type", "domestic"),
+      :file("log", "<img src=x>.csv", "text/csv", header),
+    ]).text_at("id")
+    for path in ["/", "/reports/{id}"] {
+      body = anonymous().get(path).body
+      expect body.contains("&lt;img src=x&gt;.csv") and not body.contains("<img")
+    }
+  })
+}
+
 test "an open dashboard is told of each upload, and is otherwise left alone" {
   with_server(() => {
     expect anonymous().get("/").body.contains(`src="/dashboard.js"`)
@@ -326,6 +366,88 @@ test "the dashboard's form has the fields and choices that an upload takes" {
         expect body.contains("<option>{season}<") and body.contains("<option>{route_type}<")
         expect upload_file(lead("ann"), header, "OSL", season, route_type).status() == 201
       }
+    }
+  })
+}
+
+// The proofs stop at the figures, so this follows them into the JSON and the sheet. A run is 15
+// readings of one mass under consecutive numbers, so that a few runs repeat, clash or publish.
+type Few = Int where 0 <= it <= 3
+data Run { block: Few, is_bag: Bool, mass: Few }
+type Runs = List<Run> where it.size <= 4
+type Action = send(Runs) | lose_power
+type Actions = List<Action> where it.size <= 5
+
+// The last mass of each kind is just outside its plausible range.
+fn Run.tenths(self) -> Int {
+  if @is_bag { [70, 71, 95, 301][@mass] } else { [800, 801, 950, 299][@mass] }
+}
+
+fn Run.readings(self) -> Text {
+  cells = "{if @is_bag { "B" } else { "M" }},{@tenths() / 10}.{@tenths() % 10}"
+  List.filled_by(15, at => "G1,{@block * 15 + at},{cells}\n").join("")
+}
+
+// A category's count, mean, required size, number still needed and mass, by the textbook.
+fn textbook_figures(runs: [Run]) -> List<Text> {
+  if runs.is_empty() { return ["0", "null", "30", "30", "null"] }
+  (count, sum) = (15 * runs.size, runs.sum(run => run.tenths()))
+  mean = F64(sum) / F64(runs.size)
+  variance = 15.0 * runs.sum(run => (F64(run.tenths()) - mean).powi(2)) / F64(count - 1)
+  required = max(((1.96 / (0.01 * mean)).powi(2) * variance).ceil().to_int_clamped(0, 1 << 30), 30)
+  mass = if count >= required { "{(mean / 10.0).ceil()}" } else { "null" }
+  shown_mean = ((mean * 10.0).round() / 100.0).to_fixed(2)
+  ["{count}", shown_mean, "{required}", "{max(required - count, 0)}", mass]
+}
+
+fn expect_figures(firsts: [Run]) {
+  (list, sheet) = (anonymous().get("/categories"), anonymous().get("/categories.csv"))
+  for (at, name, is_bag) in [(0, "adult_male", false), (3, "carry_on_bag", true)] {
+    figures = textbook_figures(firsts.filter(run => run.is_bag == is_bag))
+    expect ["count", "mean_kg", "required", "still_needed", "standard_mass_kg"].map(
+      key => list.json_at("categories.{at}.{key}")
+    ) == figures
+    expect sheet.body.lines()[at + 1] == "{name},{figures.join(",").replace("null", "")}"
+
+    reply = anonymous().get("/categories/{name}/standard-mass")
+    if figures[4] == "null" {
+      expect reply.status() == 409 and reply.json_at("still_needed") == figures[3]
+    } else {
+      expect reply.status() == 200 and reply.json_at("standard_mass_kg") == figures[4]
+    }
+  }
+}
+
+test "every route agrees with a plain list of first readings" (actions: Actions) {
+  with_server(() => {
+    var firsts = List<Run>()
+    for action in actions {
+      match action {
+        :send(runs) => {
+          var counted = 0, repeated = 0, rejected = 0
+          for run in runs {
+            if firsts.has(run) {
+              repeated += 15
+            } else if run.mass == 3 or firsts.any(first => first.block == run.block) {
+              rejected += 15
+            } else {
+              firsts.push(run)
+              counted += 15
+            }
+          }
+
+          reply = upload(runs.map(run => run.readings()).join(""))
+          expect tally_of(reply) == (counted, repeated, rejected)
+          report = anonymous().get("/uploads/{reply.text_at("id")}")
+          expect report.int_at("rejections.size") == rejected
+        }
+        :lose_power => {
+          power_loss()
+          start([])
+        }
+      }
+
+      expect_figures(firsts)
     }
   })
 }
