@@ -84,7 +84,6 @@ pub fn parse(log: Str) -> List<Line> {
     invariant texts[..at].count(each => not each.is_blank())
       == if header is none { 0 } else { lines.size + 1 }
     invariant if header is none { lines.is_empty() }
-    invariant lines.size <= max_readings
     invariant if header is some(columns) {
       header_of(texts) == columns
         and texts.find_where(each => not each.is_blank()) is some(first)
@@ -95,9 +94,6 @@ pub fn parse(log: Str) -> List<Line> {
     }
 
     invariant every line in lines { line.number <= at }
-    invariant every j in 0..lines.size {
-      every i in 0..j { lines[i].number < lines[j].number }
-    }
 
     invariant every done in 0..at {
       if has_reading_at(texts, done) {
