@@ -23,6 +23,8 @@
 5. An implausible reading never moves a mean.
 6. A category's figures come from just the weighings that were counted in it.
 7. An upload is saved whole or not at all, and one that was acknowledged is never lost.
+8. Each weighing is a reading from an uploaded log, just as it was written. A repeat is never listed
+   as rejected.
 
 ## Other rules
 - The deviation is the sample's, with n − 1. The size that's required is worked out again at each
@@ -37,6 +39,8 @@
   upload's list, and is listed again under each upload that has it.
 - A line that can't be read is rejected by itself, and the rest of its log is counted. That includes
   a mass with no decimal, which might be in tenths or cut short. A cell can't have a line break.
+- A mass may have a sign, and needs no digit before its point. So .5 is 0.5 kg, and -0.5 is rejected
+  as too light.
 - If a log's last column is the scale, the reading or the category, its last line is rejected unless
   it ends with a line break. Otherwise reading 12, cut short, could be counted as reading 1 as well.
 - A rejected line's first 500 bytes are shown.

@@ -46,23 +46,41 @@ is that scale's number for the weighing. `mass_kg` always has one decimal, as in
 | carry_on_bag | B | 0.1 to 30.0 kg |
 
 ## What's checked
-**Proved,** taking the store to work as it says:
-- A mass is published just when its sample has 30 weighings and is large enough for 1% error at 95%
-  confidence. Otherwise the number still needed is what's missing from the least such size, at the
-  present mean and deviation.
-- A published mass is the exact mean, rounded up to the whole kilogram.
-- Each category's totals follow its stored weighings, and no route edits or removes a weighing, a
-  rejected line or an upload.
-- A log that's accepted gives as many readings as it has lines, apart from its header and blank
-  lines. Each of those ends up stored as a weighing or listed as rejected.
-- Counting the same readings again moves no figure.
+**Proved,** taking the store and the csv library to work as they say:
+- **Reading a log.** A log's text is refused just when its header is bad or it has over 20,000
+  readings. Otherwise each line below the header that isn't blank is reported once, under its own
+  number. A valid line gives the scale, number, category and mass that are written in it, and any
+  other is rejected for its first fault. So is a last line that may have been cut short (NOTES.md).
+  src/log_format.stet says what's valid.
+- **Counting.** An upload counts no lines but those of its form's one file. Each of them ends up
+  stored as a weighing or listed as rejected. Each new weighing is the log's first valid reading with
+  a scale and number that hadn't been counted. A valid reading is only rejected if those were counted
+  with another category or mass, so a repeat never is. Counting the same readings again moves no
+  figure.
+- **What's saved.** On every route, each category's totals follow its stored weighings, and the
+  uploads' numbers of counted and rejected readings add up to the rows that were saved. No route
+  edits or removes a weighing, a rejected line or an upload.
+- **Publishing.** A mass is published just when its sample has 30 weighings and is large enough for
+  1% error at 95% confidence. Otherwise the number still needed is what's missing from the least such
+  size, at the present mean and deviation. A published mass is the exact mean, rounded up to the
+  whole kilogram.
+- **The figures.** Each category's count, mean, required size, number still needed and mass come
+  from its own totals, and the mean is the exact one to the nearest 0.01 kg. The standard-mass route
+  builds its reply for the category that's named, with 200 and that mass, or 409 and that number.
+- **Access.** A route that can save needs a credential.
 
-**Checked as it runs:** a stored weighing is plausible for its category, and an upload's numbers of
-counted and rejected readings match the rows that were saved.
+The proofs begin at a form that has been taken apart, and end at the figures and the reply's values.
+They don't say that a valid upload is accepted, or rule out a panic.
 
-**Only tested:** which logs are accepted, reading a line's cells, the mean that's shown, what the
-JSON, the CSV and the pages say, the live events, who may upload, uploads at the same time, and
-crashes and disk faults.
+**Checked as it runs:** a stored weighing is plausible for its category, and an upload's rejected
+lines are saved under that upload.
 
-**Not tested:** src/dashboard.js, which sends the form and refreshes the page, hasn't been run in a
-browser.
+**Only tested:** that a valid upload is accepted, the form's other fields and its size limit, which
+tokens are a lead's, writing the figures and the rejected lines as JSON, CSV and pages, the live
+events, uploads at the same time, and crashes and disk faults.
+
+src/dashboard.js, which sends the form and refreshes the page, is tested against the built server in
+a small stand-in for a browser. That needs Node, and test/dashboard.sh is skipped without it.
+
+**Not tested:** the pages in a real browser, and the 409 for a category that has reached 100 million
+weighings.
