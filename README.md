@@ -52,11 +52,11 @@ is that scale's number for the weighing. `mass_kg` always has one decimal, as in
   number. A valid line gives the scale, number, category and mass that are written in it, and any
   other is rejected for its first fault. So is a last line that may have been cut short (NOTES.md).
   src/log_format.stet says what's valid.
-- **Counting.** An upload counts no lines but those of its form's one file. Each of them ends up
-  stored as a weighing or listed as rejected. Each new weighing is the log's first valid reading with
-  a scale and number that hadn't been counted. A valid reading is only rejected if those were counted
-  with another category or mass, so a repeat never is. Counting the same readings again moves no
-  figure.
+- **Counting.** An upload counts no lines but those of its form's one file. When a log is counted,
+  each line ends up stored as a weighing or listed as rejected. Each new weighing is the log's first
+  valid reading with a scale and number that hadn't been counted. A valid reading is only rejected if
+  those were counted with another category or mass, so a repeat never is. Counting the same readings
+  again moves no figure.
 - **What's saved.** On every route, each category's totals follow its stored weighings, and the
   uploads' numbers of counted and rejected readings add up to the rows that were saved. No route
   edits or removes a weighing, a rejected line or an upload.
@@ -70,12 +70,12 @@ is that scale's number for the weighing. `mass_kg` always has one decimal, as in
 - **Access.** A route that can save needs a credential.
 
 The proofs begin at a form that has been taken apart, and end at the figures and the reply's values.
-They don't say that a valid upload is accepted, or rule out a panic.
+They don't say that a valid upload goes on to be counted, and they don't rule out a panic.
 
 **Checked as it runs:** a stored weighing is plausible for its category, and an upload's rejected
 lines are saved under that upload.
 
-**Only tested:** that a valid upload is accepted, the form's other fields and its size limit, which
+**Only tested:** that a valid upload is counted, the form's other fields and its size limit, which
 tokens are a lead's, writing the figures and the rejected lines as JSON, CSV and pages, the live
 events, uploads at the same time, and crashes and disk faults.
 
