@@ -179,6 +179,20 @@ test "a bad form or a file that isn't a log is refused, and nothing is counted" 
   })
 }
 
+// `curl -F 'log=<b.csv'` sends a log as a text field, as does a client that gives it no file name.
+test "a second log that's sent as text isn't acknowledged and then ignored" {
+  with_server(() => {
+    reply = post_form(lead("ann"), [
+      :field("station", "OSL"),
+      :field("season", "winter"),
+      :field("route_type", "domestic"),
+      :file("log", "a.csv", "text/csv", header + men(1, 1)),
+      :field(each("log", "log2"), header + men(2, 2)),
+    ])
+    expect reply.status() == 400 and men_counted() == 0
+  })
+}
+
 test "a byte that isn't UTF-8 costs only its own line" {
   with_server(() => {
     log = concat([header, "G", [0xff], ",1,M,80.0\n", men(1, 1)])
