@@ -99,6 +99,13 @@ fn add(lead: SignedIn<Text>, request: Request, form: multipart.Form) -> Response
     any lines_of(_) returned read_lines { read_lines == counted }
   }
 
+  // Nothing that was sent is ignored: an upload that succeeds had no field that isn't recorded.
+  claim if succeeds {
+    every (name, _) in form.fields.all {
+      name == "station" or name == "season" or name == "route_type"
+    }
+  }
+
   station = Station.of(field(form, "station").upper_ascii())
     else fail error.bad_request("station must be an airport's code of 3 or 4 characters")
   season = Season.from_name(field(form, "season"))
