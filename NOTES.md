@@ -45,3 +45,4 @@
   it ends with a line break. Otherwise reading 12, cut short, could be counted as reading 1 as well.
 - A rejected line's first 500 bytes are shown.
 - A log with a bad header, a bad form or too many readings is refused whole, and isn't recorded.
+- A form is bad if it has anything besides its three fields and one file, as that could be a log.

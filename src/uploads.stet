@@ -114,9 +114,13 @@ fn add(lead: SignedIn<Text>, request: Request, form: multipart.Form) -> Response
     "route_type must be domestic, regional, intercontinental or charter"
   )
 
-  // A second file would otherwise be ignored, and its readings lost.
+  // A second log, as a file or as text, would otherwise be ignored, and its readings lost.
   if form.files.size > 1 { fail error.bad_request("send one log at a time") }
   log = form.file("log") else fail error.bad_request("log must be a file")
+  if form.fields.all.any(((name, _)) => name is not "station" | "season" | "route_type") {
+    fail error.bad_request("send one log, with no fields but station, season and route_type")
+  }
+
   file_name = log.header.client_file_name.first_bytes(max_file_name_bytes)
   lines = request.compute(() => lines_of(log.content))
 
