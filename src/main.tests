@@ -193,6 +193,16 @@ test "a second log that's sent as text isn't acknowledged and then ignored" {
   })
 }
 
+test "two logs that were counted aren't counted again when they're joined into one file" {
+  with_server(() => {
+    first = "{header}7,101,M,80.0\n"
+    second = "reading,scale,category,mass_kg\n101,8,M,90.0\n102,8,M,91.0\n"
+    for log in [first, second] { expect upload_file(lead("ann"), log).status() == 201 }
+    _ = upload_file(lead("ann"), first + second)
+    expect men_counted() == 3
+  })
+}
+
 test "a byte that isn't UTF-8 costs only its own line" {
   with_server(() => {
     log = concat([header, "G", [0xff], ",1,M,80.0\n", men(1, 1)])
