@@ -116,6 +116,42 @@ test "whatever follows the header, each line is reported under its own number" (
   for line in parse(log) { expect texts[line.number - 1].starts_with(line.text) }
 }
 
+// A log of one weighing, with two of its columns swapped. Its cells can pass for one another.
+type Place = Int where 0 <= it <= 4
+data Layout { swapped: (Place, Place), is_upper_case: Bool, has_last_break: Bool }
+
+fn Layout.names(self) -> Text {
+  names = @row(["scale", "reading", "category", "mass_kg", "tare_kg"])
+  if @is_upper_case { names.upper_ascii() } else { names }
+}
+
+fn Layout.log(self, number: Int) -> Text {
+  cells = @row(["7", "{100 + number}", "M", "80.0", "35.0"])
+  "{@names()}\n{cells}{if @has_last_break { "\n" } else { "" }}"
+}
+
+fn Layout.row(self, take cells: List<Text>) -> Text {
+  cells.swap(@swapped.0, @swapped.1)
+  cells.join(",")
+}
+
+test "however logs are joined, no reading is read as another" (first: Layout, rest: List<Layout>) {
+  layouts = [first] + rest
+  logs = List.filled_by(layouts.size, at => layouts[at].log(at))
+  taken = List.filled_by(layouts.size, at => reading("7", 100 + at, :adult_male, 800))
+  is_one_layout =
+    layouts.all(it => it.has_last_break and it.names().equals_no_case_ascii(first.names()))
+
+  lines = parse(logs.join("")) catch _ {
+    expect not is_one_layout
+    return
+  }
+
+  readings = lines.map(line => line.content).filter(content => content is :reading(_))
+  expect readings.all(content => taken.has(content))
+  if is_one_layout { expect readings == taken }
+}
+
 test "a log may have 20,000 readings, and no more" {
   expect parse(header + "x\n".repeat(20_000)).size == 20_000
   expect parse(header + "x\n".repeat(20_001)) fails BadLog.too_many_readings
