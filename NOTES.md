@@ -43,6 +43,9 @@
   as too light.
 - If a log's last column is the scale, the reading or the category, its last line is rejected unless
   it ends with a line break. Otherwise reading 12, cut short, could be counted as reading 1 as well.
+- Logs with the same columns may be joined in one file, and each later header is listed as rejected.
+  Any other line with three of the column names for cells is a bad header, since the lines below it
+  would be misread.
 - A rejected line's first 500 bytes are shown.
 - A log with a bad header, a bad form or too many readings is refused whole, and isn't recorded.
 - A form is bad if it has anything besides its three fields and one file, as that could be a log.

@@ -47,11 +47,11 @@ is that scale's number for the weighing. `mass_kg` always has one decimal, as in
 
 ## What's checked
 **Proved,** taking the store and the csv library to work as they say:
-- **Reading a log.** A log's text is refused just when its header is bad or it has over 20,000
-  readings. Otherwise each line below the header that isn't blank is reported once, under its own
-  number. A valid line gives the scale, number, category and mass that are written in it, and any
-  other is rejected for its first fault. So is a last line that may have been cut short (NOTES.md).
-  src/log_format.stet says what's valid.
+- **Reading a log.** A log's text is refused just when its header is bad, a later header differs
+  from it, or it has over 20,000 readings. Otherwise each line below the header that isn't blank is
+  reported once, under its own number. A valid line gives the scale, number, category and mass that
+  are written in it, and any other is rejected for its first fault. So is a last line that may have
+  been cut short (NOTES.md). src/log_format.stet says what's valid, and what's taken for a header.
 - **Counting.** An upload counts no lines but those of its form's one file. When a log is counted,
   each line ends up stored as a weighing or listed as rejected. Each new weighing is the log's first
   valid reading with a scale and number that hadn't been counted. A valid reading is only rejected if

@@ -7,6 +7,24 @@ spec fn header_of(texts: [Str]) -> Columns? {
   columns_in(texts[try texts.find_where(text => not text.is_blank())])
 }
 
+// Whether a line has three or more column names for cells, and isn't a header with these columns.
+spec fn is_other_header(text: [u8], columns: Columns) -> Bool {
+  cells_in(text) is some(cells)
+    and cells.count(cell => names_a_column(cell.trim())) >= 3
+    and columns_in(text) != columns
+}
+
+spec fn has_other_header(texts: [Str], columns: Columns) -> Bool {
+  any text in texts { not text.is_blank() and is_other_header(text, columns) }
+}
+
+spec fn names_a_column(cell: [u8]) -> Bool {
+  cell.equals_no_case_ascii("scale")
+    or cell.equals_no_case_ascii("reading")
+    or cell.equals_no_case_ascii("category")
+    or cell.equals_no_case_ascii("mass_kg")
+}
+
 // Whether the line at this index is below the header, and isn't blank.
 spec fn has_reading_at(texts: [Str], at: Int) -> Bool {
   0 <= at < texts.size
@@ -116,4 +134,14 @@ proof fn finds_the_same_place(names: [Text], written: [List<u8>], wanted: Str) {
   }
 
   claim only_place(names, wanted) == place_of(written, wanted)
+}
+
+proof fn counts_the_same_names(cells: [Text], written: [List<u8>]) {
+  require cells.size == written.size
+  require every at, cell in cells {
+    is_column_name(cell.trim()) == names_a_column(written[at].trim())
+  }
+
+  claim cells.count(cell => is_column_name(cell.trim()))
+    == written.count(cell => names_a_column(cell.trim()))
 }

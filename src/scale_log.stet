@@ -36,7 +36,7 @@ pub type Content = reading(Reading) | rejected(Reason)
 pub data Line { number: Int, text: Text, content: Content }
 
 // Why a whole log is refused.
-pub type BadLog = no_header | too_many_readings
+pub type BadLog = no_header | other_header(line: Int) | too_many_readings
 
 // Where each column is. A log may have others, such as a time or a flight.
 data Columns { count: Size, scale: Size, number: Size, category: Size, mass: Size }
@@ -69,13 +69,18 @@ pub fn parse(log: Str) -> List<Line> {
       and every line in result { line.is_from(log.lines(), log.ends_with("\n"), columns) }
   }
 
-  // A log is refused for its header or its length, and for nothing else.
-  claim if header_of(log.lines()) is none {
-    fails :no_header
-  } else if log.lines().count(text => not text.is_blank()) - 1 > 20_000 {
-    fails :too_many_readings
+  // A log is refused for its headers or its length, and for nothing else.
+  claim if header_of(log.lines()) is some(columns) {
+    is_too_long = log.lines().count(text => not text.is_blank()) - 1 > 20_000
+    if has_other_header(log.lines(), columns) {
+      fails :other_header(_) or (is_too_long and fails :too_many_readings)
+    } else if is_too_long {
+      fails :too_many_readings
+    } else {
+      succeeds
+    }
   } else {
-    succeeds
+    fails :no_header
   }
 
   texts = log.lines()
@@ -89,6 +94,7 @@ pub fn parse(log: Str) -> List<Line> {
         and texts.find_where(each => not each.is_blank()) is some(first)
         and first < at
         and every line in lines { line.is_from(texts, log.ends_with("\n"), columns) }
+        and not has_other_header(texts[..at], columns)
     } else {
       every each in texts[..at] { each.is_blank() }
     }
@@ -104,6 +110,7 @@ pub fn parse(log: Str) -> List<Line> {
     if text.is_blank() { continue }
     if header is some(columns) {
       if lines.size == max_readings { fail BadLog.too_many_readings }
+      if changes_columns(text, columns) { fail BadLog.other_header(at + 1) }
       is_unended = at == texts.size - 1 and not log.ends_with("\n")
       content: Content = if is_unended and can_hide_a_cut(columns) {
         :rejected(:cut_short)
@@ -126,6 +133,21 @@ pub fn parse(log: Str) -> List<Line> {
 fn can_hide_a_cut(columns: Columns) -> Bool {
   last = columns.count - 1
   last == columns.scale or last == columns.number or last == columns.category
+}
+
+// Whether this is the header of a log that was joined on, whose lines `columns` would misread.
+// Three names are enough, since its first runs into the line above if that had no line break.
+fn changes_columns(text: Str, columns: Columns) -> Bool {
+  claim result == is_other_header(text, columns)
+
+  cells = cells_of(text) else return false
+  spec written = cells_in(text) else []
+  proof counts_the_same_names(cells, written)
+  cells.count(cell => is_column_name(cell.trim())) >= 3 and parse_header(text) != columns
+}
+
+fn is_column_name(name: Str) -> Bool {
+  ["scale", "reading", "category", "mass_kg"].any(known => name.equals_no_case_ascii(known))
 }
 
 fn parse_header(text: Str) -> Columns? {

@@ -113,7 +113,28 @@ test "every mass reads back as it was written" (kind: Category, mass: Tenths, nu
 test "whatever follows the header, each line is reported under its own number" (cells: List<Text>) {
   log = "{header}{cells.join(",")}"
   texts = log.lines()
-  for line in parse(log) { expect texts[line.number - 1].starts_with(line.text) }
+  lines = parse(log) catch :other_header(line) {
+    written = texts[line - 1].lower_ascii()
+    expect ["scale", "reading", "category", "mass_kg"].sum(name => written.count(name)) >= 3
+    return
+  }
+
+  for line in lines { expect texts[line.number - 1].starts_with(line.text) }
+}
+
+test "a later header is only a rejected line if it's the same, and otherwise refuses the log" {
+  expect content_of("Scale, Reading, Category, Mass_kg") == :rejected(:bad_number)
+  other = each(
+    "reading,scale,category,mass_kg",
+    "scale,reading,category,mass_lb",
+    "G1,2,M,80.0scale,reading,category,mass_kg",
+  )
+  expect parse("{header}G1,1,M,80.0\n\n{other}\n") fails BadLog.other_header(4)
+}
+
+test "a note that mentions the columns isn't a header" {
+  log = "scale,reading,category,mass_kg,note\nscale,1,M,80.0,\"scale,reading,category\"\n"
+  expect parse(log)[0].content == reading("SCALE", 1, :adult_male, 800)
 }
 
 // A log of one weighing, with two of its columns swapped. Its cells can pass for one another.

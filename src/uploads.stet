@@ -151,6 +151,10 @@ fn lines_of(log: [u8]) -> List<Line> {
         "the log's first line must name the columns scale, reading, category and mass_kg, once each",
         code: "bad_log",
       )
+      :other_header(line) => error.bad_request(
+        "line {line} has a header that differs from the first, so send each log by itself",
+        code: "bad_log",
+      )
       :too_many_readings => error.new(
         413,
         "a log may have {scale_log.max_readings} readings, so split this one",
