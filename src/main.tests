@@ -179,6 +179,15 @@ test "a bad form or a file that isn't a log is refused, and nothing is counted" 
   })
 }
 
+// A log of one reading, which spaces bring to this many bytes.
+fn log_of_size(size: Int) -> Text { (header + men(1, 1)).pad_end(size) }
+
+test "a log of 4 MiB is counted" {
+  with_server(() => {
+    expect upload_file(lead("ann"), log_of_size(4 << 20)).status() == 201
+  })
+}
+
 // `curl -F 'log=<b.csv'` sends a log as a text field, as does a client that gives it no file name.
 test "a second log that's sent as text isn't acknowledged and then ignored" {
   with_server(() => {
