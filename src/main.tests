@@ -182,9 +182,16 @@ test "a bad form or a file that isn't a log is refused, and nothing is counted" 
 // A log of one reading, which spaces bring to this many bytes.
 fn log_of_size(size: Int) -> Text { (header + men(1, 1)).pad_end(size) }
 
-test "a log of 4 MiB is counted" {
+test "a log may have 4 MiB and no more, whatever the rest of its form takes" {
   with_server(() => {
-    expect upload_file(lead("ann"), log_of_size(4 << 20)).status() == 201
+    (size, status) = each(((4 << 20) - 1, 201), (4 << 20, 201), ((4 << 20) + 1, 413))
+    reply = post_form(lead("ann"), [
+      :field("station", "EGLL"),
+      :field("season", "winter"),
+      :field("route_type", "intercontinental"),
+      :file("log", "g".repeat(each(1, 4_096)), "text/csv", log_of_size(size)),
+    ])
+    expect reply.status() == status and men_counted() == Int(status == 201)
   })
 }
 
