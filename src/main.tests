@@ -174,7 +174,8 @@ test "a bad form or a file that isn't a log is refused, and nothing is counted" 
       expect post_form(ann, fields[..at] + fields[at + 1..] + two_files[..1]).status() == 400
     }
 
-    expect upload(men(1, 1) + "\n".repeat(4 << 20)).status() == 413
+    for size in [4 << 20, 5 << 20] { expect upload(men(1, 1) + "\n".repeat(size)).status() == 413 }
+
     expect men_counted() == 0 and anonymous().get("/uploads").int_at("uploads.size") == 0
   })
 }

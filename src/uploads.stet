@@ -9,7 +9,8 @@ import ./sample { SampleFull }
 import ./scale_log { Line, Reason }
 import ./state { database, RouteType, Season, Source, State, Station, Upload }
 
-const max_upload_bytes = 4 << 20
+const max_log_bytes = 4 << 20
+const max_form_bytes = max_log_bytes + 65_536  // with room for the fields and each part's headers
 const max_file_name_bytes = 255
 const uploads_per_page = 50
 const rejections_per_page = 500
@@ -17,7 +18,7 @@ const rejections_per_page = 500
 pub fn add_routes(edit router: http.Router<Text>) {
   router.read("GET /uploads", list)
   router.read("GET /uploads/:id", show)
-  router.with(http.Options { max_body: max_upload_bytes, cpu: 2s }, group => {
+  router.with(http.Options { max_body: max_form_bytes, cpu: 2s }, group => {
     group.write("POST /uploads", add)
   })
 }
@@ -121,6 +122,10 @@ fn add(lead: SignedIn<Text>, request: Request, form: multipart.Form) -> Response
     fail error.bad_request("send one log, with no fields but station, season and route_type")
   }
 
+  if log.content.size > max_log_bytes {
+    fail error.new(413, "a log may have 4 MiB, so split this one", code: "too_large")
+  }
+
   file_name = log.header.client_file_name.first_bytes(max_file_name_bytes)
   lines = request.compute(() => lines_of(log.content))
 
@@ -140,7 +145,7 @@ fn add(lead: SignedIn<Text>, request: Request, form: multipart.Form) -> Response
 // A field that's left out is as wrong as a blank one, and gets the same message.
 fn field(form: multipart.Form, name: Str) -> Text { (form.fields.get(name) else "").trim() }
 
-// A byte that isn't UTF-8 spoils at most its own line, which is then rejected.
+// A byte that isn't UTF-8 spoils at most its own line.
 fn lines_of(log: [u8]) -> List<Line> {
   claim before scale_log.parse(text) { text == log.utf8_lossy() }
   claim if succeeds { last scale_log.parse returned lines and result == lines }
