@@ -91,6 +91,36 @@ async function readEvents(response, dispatch) {
   }
 }
 
+// A tab's timers. A short one runs 30 times as fast, so that a retry comes sooner. A long one runs in
+// real time, as the server's do, but a test can skip ahead.
+class Timers {
+  #pending = new Set();
+
+  set = (action, ms) => {
+    const timer = { action, due: Date.now() + (ms < 10_000 ? ms / 30 : ms) };
+    this.#start(timer);
+    return timer;
+  };
+
+  clear = timer => {
+    if (this.#pending.delete(timer)) clearTimeout(timer.id);
+  };
+
+  skip(ms) {
+    for (const timer of [...this.#pending]) {
+      this.clear(timer);
+      timer.due -= ms;
+      this.#start(timer);
+    }
+  }
+
+  #start(timer) {
+    const fire = () => this.#pending.delete(timer) && timer.action();
+    this.#pending.add(timer);
+    timer.id = setTimeout(fire, Math.max(timer.due - Date.now(), 0));
+  }
+}
+
 // Loads a page and runs its script. A test may set the tab's `deliver`, to delay or replace the
 // responses that the script fetches.
 export async function openTab(href) {
@@ -98,7 +128,7 @@ export async function openTab(href) {
   checkPolicy(response, "script-src");
   checkPolicy(response, "connect-src");
   const document = parseHtml(await response.text());
-  const tab = { document, streams: new Set(), deliver: response => response };
+  const tab = { document, streams: new Set(), timers: new Timers(), deliver: response => response };
 
   class EventSource extends EventTarget {
     #ending = new AbortController();
@@ -128,7 +158,8 @@ export async function openTab(href) {
     DOMParser: class {
       parseFromString = parseHtml;
     },
-    setTimeout: (action, ms) => setTimeout(action, ms / 30), // so that a retry comes sooner
+    setTimeout: tab.timers.set,
+    clearTimeout: tab.timers.clear,
     fetch: async (path, options = {}) => {
       const site = { origin: new URL(href).origin, "sec-fetch-site": "same-origin" };
       const headers = { ...site, ...options.headers };

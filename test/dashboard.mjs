@@ -132,6 +132,16 @@ const scenes = {
     await submit(lead, header + man(8));
     await becomes(() => [menCounted(watcher), messages(watcher), watcher.streams.size], [8, [], 1]);
   },
+
+  // A server that loses its power or its network closes no connection.
+  async "the page says within a minute when the server falls silent"(lead, watcher) {
+    server.kill("SIGSTOP");
+    await sleep(200); // so that nothing is still on its way
+    watcher.timers.skip(60_000);
+    await becomes(() => messages(watcher), [staleNotice]);
+    server.kill("SIGCONT");
+    await becomes(() => [messages(watcher), watcher.streams.size], [[], 1]);
+  },
 };
 
 await start();
