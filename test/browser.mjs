@@ -121,6 +121,35 @@ class Timers {
   }
 }
 
+function unlessAborted(promise, signal) {
+  return new Promise((resolve, reject) => {
+    signal?.addEventListener("abort", () => reject(signal.reason));
+    promise.then(resolve, reject);
+  });
+}
+
+// The script's `fetch`. Aborting it works as in a browser, whatever the tab's `deliver` does.
+async function fetchFor(tab, path, options = {}) {
+  const { signal } = options;
+  const url = new URL(path, tab.href);
+  const headers = { origin: url.origin, "sec-fetch-site": "same-origin", ...options.headers };
+  const sent = fetch(url, { ...options, headers });
+  const response = await unlessAborted(sent.then(answer => tab.deliver(answer)), signal);
+
+  const stream = { chunks: 0 };
+  const transform = (chunk, out) => {
+    stream.chunks += 1;
+    out.enqueue(chunk);
+  };
+  const body = new TransformStream({ transform }, {}, { highWaterMark: Infinity });
+  if (isStream(response)) tab.streams.add(stream);
+  const forget = () => tab.streams.delete(stream);
+  response.body.pipeTo(body.writable, { signal }).then(forget, forget);
+  return new Response(body.readable, response);
+}
+
+export const isStream = response => response.headers.get("content-type") === "text/event-stream";
+
 // Loads a page and runs its script. A test may set the tab's `deliver`, to delay or replace the
 // responses that the script fetches.
 export async function openTab(href) {
@@ -128,24 +157,22 @@ export async function openTab(href) {
   checkPolicy(response, "script-src");
   checkPolicy(response, "connect-src");
   const document = parseHtml(await response.text());
-  const tab = { document, streams: new Set(), timers: new Timers(), deliver: response => response };
+  const tab = { href, document, streams: new Set(), timers: new Timers(), deliver: it => it };
 
   class EventSource extends EventTarget {
     #ending = new AbortController();
 
     constructor(path) {
       super();
-      tab.streams.add(this);
       const { signal } = this.#ending;
       const dispatch = type => signal.aborted || this.dispatchEvent(new Event(type));
-      fetch(new URL(path, href), { signal })
+      fetchFor(tab, path, { signal })
         .then(response => readEvents(response, dispatch))
         .catch(() => {}) // However a stream ends, the script is told of an error.
         .then(() => dispatch("error"));
     }
 
     close() {
-      tab.streams.delete(this);
       this.#ending.abort();
     }
   }
@@ -160,11 +187,7 @@ export async function openTab(href) {
     },
     setTimeout: tab.timers.set,
     clearTimeout: tab.timers.clear,
-    fetch: async (path, options = {}) => {
-      const site = { origin: new URL(href).origin, "sec-fetch-site": "same-origin" };
-      const headers = { ...site, ...options.headers };
-      return tab.deliver(await fetch(new URL(path, href), { ...options, headers }));
-    },
+    fetch: (path, options) => fetchFor(tab, path, options),
   };
 
   const { src } = document.descendants().find(element => element.tag === "script").attributes;

@@ -5,7 +5,7 @@ import { spawn } from "node:child_process";
 import { once } from "node:events";
 import { setTimeout as sleep } from "node:timers/promises";
 import { isDeepStrictEqual } from "node:util";
-import { openTab } from "./browser.mjs";
+import { isStream, openTab } from "./browser.mjs";
 
 const token = "a-long-token-for-ann";
 const header = "scale,reading,category,mass_kg\n";
@@ -141,6 +141,45 @@ const scenes = {
     await becomes(() => messages(watcher), [staleNotice]);
     server.kill("SIGCONT");
     await becomes(() => [messages(watcher), watcher.streams.size], [[], 1]);
+  },
+
+  async "whichever response stalls, the page owns up, and then catches up"(lead, watcher) {
+    const stalls = [() => new Promise(() => {}), head => new Response(new ReadableStream(), head)];
+    let count = menCounted(watcher);
+    for (const stallsStream of [false, true]) {
+      for (const stall of stalls) {
+        let hasStalled = false;
+        watcher.deliver = response => {
+          // A refresh that fails has the page open a new stream.
+          if (isStream(response) !== stallsStream) {
+            return stallsStream ? new Response("busy", { status: 503 }) : response;
+          }
+          hasStalled = true;
+          watcher.deliver = () => new Response("busy", { status: 503 });
+          return stall(response);
+        };
+
+        await submit(lead, header + man(++count));
+        await becomes(() => hasStalled, true);
+        watcher.timers.skip(60_000);
+        await becomes(() => [menCounted(watcher), messages(watcher)], [count - 1, [staleNotice]]);
+
+        watcher.deliver = response => response;
+        const caughtUp = () => [menCounted(watcher), messages(watcher), watcher.streams.size];
+        await becomes(caughtUp, [count, [], 1]);
+      }
+    }
+  },
+
+  async "a stream that's only quiet is kept"(lead, watcher) {
+    const [stream] = watcher.streams;
+    const { chunks } = stream;
+    watcher.timers.skip(20_000);
+    await becomes(() => stream.chunks > chunks, true); // The server's ping takes up to 15 s.
+    watcher.timers.skip(30_000);
+    await sleep(200);
+    assert.ok(watcher.streams.has(stream));
+    assert.deepEqual(messages(watcher), []);
   },
 };
 
