@@ -49,3 +49,5 @@
 - A rejected line's first 500 bytes are shown.
 - A log with a bad header, a bad form or too many readings is refused whole, and isn't recorded.
 - A form is bad if it has anything besides its three fields and one file, as that could be a log.
+- A dashboard that loses its server, or hears nothing from it for 45 seconds, says that its figures
+  may be out of date, and keeps trying.

@@ -1,35 +1,54 @@
 // Keeps the dashboard's figures fresh, and sends its form.
 const notice = document.getElementById("notice");
 const staleNotice = "These figures may be out of date. Reconnecting…";
+const longestSilence = 45_000; // The server pings a quiet stream every 15 s.
+const retryDelay = 3000;
+
+async function get(url, signal) {
+  const response = await fetch(url, { cache: "no-store", signal });
+  if (!response.ok) throw new Error(`${url} got status ${response.status}`);
+  return response;
+}
 
 // The server draws the page, so this only swaps in the part that changes.
-async function refresh() {
-  const response = await fetch(location.href, { cache: "no-store" });
-  if (!response.ok) throw new Error(`the dashboard got status ${response.status}`);
+async function refresh(signal) {
+  const response = await get(location.href, signal);
   const page = new DOMParser().parseFromString(await response.text(), "text/html");
   document.getElementById("live").replaceWith(page.getElementById("live"));
   notice.textContent = "";
 }
 
-// Refreshes run one after another, so that an older page can't replace a newer one.
-let refreshed = Promise.resolve();
+// Refreshes at each change until the stream ends, one at a time so that an older page can't replace
+// a newer one. An EventSource would hide the pings, which tell a quiet server from a lost one.
+async function follow(signal, onHeard) {
+  const response = await get("/events", signal);
+  const reader = response.body.pipeThrough(new TextDecoderStream()).getReader();
+  let unread = "";
+  for (;;) {
+    const { done, value } = await reader.read();
+    if (done) return;
+    onHeard();
+    const lines = (unread + value).split("\n");
+    unread = lines.pop();
+    if (lines.includes("event: changed")) await refresh(signal);
+  }
+}
 
-// Each new stream begins with an event, so starting again also makes up for a failed refresh.
-function listen() {
-  const events = new EventSource("/events");
-  let hasEnded = false;
-  const startAgain = () => {
-    notice.textContent = staleNotice;
-    if (hasEnded) return;
-    hasEnded = true;
-    events.close();
-    setTimeout(listen, 3000);
+// Each new stream begins with an event, so starting again makes up for whatever was missed.
+async function listen() {
+  const ending = new AbortController();
+  let deadline;
+  const extendDeadline = () => {
+    clearTimeout(deadline);
+    deadline = setTimeout(() => ending.abort(), longestSilence);
   };
 
-  events.addEventListener("error", startAgain);
-  events.addEventListener("changed", () => {
-    refreshed = refreshed.then(refresh).catch(startAgain);
-  });
+  extendDeadline();
+  await follow(ending.signal, extendDeadline).catch(console.warn);
+  clearTimeout(deadline);
+  ending.abort();
+  notice.textContent = staleNotice;
+  setTimeout(listen, retryDelay);
 }
 
 listen();

@@ -372,7 +372,7 @@ test "a file's name is shown as text" {
 test "an open dashboard is told of each upload, and is otherwise left alone" {
   with_server(() => {
     expect anonymous().get("/").body.contains(`src="/dashboard.js"`)
-    expect anonymous().get("/dashboard.js").body.contains(`new EventSource("/events")`)
+    expect anonymous().get("/dashboard.js").body.contains(`get("/events", signal)`)
     live = anonymous().stream("/events")
     expect live.next(2s).contains("changed")
 

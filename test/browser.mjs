@@ -78,19 +78,6 @@ class PageFormData extends FormData {
   }
 }
 
-async function readEvents(response, dispatch) {
-  let unread = "";
-  for await (const text of response.body.pipeThrough(new TextDecoderStream())) {
-    const events = (unread + text).split("\n\n");
-    unread = events.pop();
-
-    // A browser ignores an event that has no data.
-    for (const event of events.filter(event => /^data\b/m.test(event))) {
-      dispatch(event.match(/^event: ?(.*)$/m)?.[1] ?? "message");
-    }
-  }
-}
-
 // A tab's timers. A short one runs 30 times as fast, so that a retry comes sooner. A long one runs in
 // real time, as the server's do, but a test can skip ahead.
 class Timers {
@@ -159,28 +146,11 @@ export async function openTab(href) {
   const document = parseHtml(await response.text());
   const tab = { href, document, streams: new Set(), timers: new Timers(), deliver: it => it };
 
-  class EventSource extends EventTarget {
-    #ending = new AbortController();
-
-    constructor(path) {
-      super();
-      const { signal } = this.#ending;
-      const dispatch = type => signal.aborted || this.dispatchEvent(new Event(type));
-      fetchFor(tab, path, { signal })
-        .then(response => readEvents(response, dispatch))
-        .catch(() => {}) // However a stream ends, the script is told of an error.
-        .then(() => dispatch("error"));
-    }
-
-    close() {
-      this.#ending.abort();
-    }
-  }
-
   const globals = {
     document,
     location: { href },
-    EventSource,
+    AbortController,
+    TextDecoderStream,
     FormData: PageFormData,
     DOMParser: class {
       parseFromString = parseHtml;
