@@ -1,6 +1,7 @@
 // A stand-in for a browser, with only what src/dashboard.js uses. It builds its elements from the
 // page that the server sends, so the script finds nothing that a real page wouldn't have.
 import assert from "node:assert/strict";
+import { setTimeout as sleep } from "node:timers/promises";
 import vm from "node:vm";
 
 class Element {
@@ -115,11 +116,16 @@ function unlessAborted(promise, signal) {
   });
 }
 
+// A browser's tabs share six connections to a server, and each open stream holds one of them.
+const tabs = [];
+const hasConnection = () => tabs.flatMap(tab => [...tab.streams]).length < 6;
+
 // The script's `fetch`. Aborting it works as in a browser, whatever the tab's `deliver` does.
 async function fetchFor(tab, path, options = {}) {
   const { signal } = options;
   const url = new URL(path, tab.href);
   const headers = { origin: url.origin, "sec-fetch-site": "same-origin", ...options.headers };
+  while (!hasConnection() && !signal?.aborted) await sleep(10);
   const sent = fetch(url, { ...options, headers });
   const response = await unlessAborted(sent.then(answer => tab.deliver(answer)), signal);
 
@@ -145,6 +151,13 @@ export async function openTab(href) {
   checkPolicy(response, "connect-src");
   const document = parseHtml(await response.text());
   const tab = { href, document, streams: new Set(), timers: new Timers(), deliver: it => it };
+  tabs.push(tab);
+
+  document.hidden = false;
+  tab.setHidden = hidden => {
+    document.hidden = hidden;
+    document.listeners.visibilitychange?.();
+  };
 
   const globals = {
     document,

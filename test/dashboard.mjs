@@ -181,6 +181,21 @@ const scenes = {
     assert.ok(watcher.streams.has(stream));
     assert.deepEqual(messages(watcher), []);
   },
+
+  async "dashboards in other tabs don't hold up the one that's in front"(lead, watcher) {
+    const behind = [];
+    while (behind.length < 6) {
+      const tab = await openTab(lead.href);
+      await sleep(100); // so that its stream opens, if it can
+      tab.setHidden(true);
+      behind.push(tab);
+    }
+
+    const count = menCounted(watcher) + 1;
+    const sent = submit(lead, header + man(count));
+    await becomes(() => menCounted(watcher), count);
+    await sent;
+  },
 };
 
 await start();
