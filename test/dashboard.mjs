@@ -196,6 +196,42 @@ const scenes = {
     await becomes(() => menCounted(watcher), count);
     await sent;
   },
+
+  async "whenever a tab is hidden it lets go of its stream, and catches up when shown"(lead, watcher) {
+    let count = menCounted(watcher);
+    const hideDuring = isWanted => async () => {
+      watcher.deliver = response => {
+        if (isWanted(response)) watcher.setHidden(true);
+        return isWanted(response) ? response : new Response("busy", { status: 503 });
+      };
+      await submit(lead, header + man(++count));
+      await becomes(() => watcher.document.hidden, true);
+    };
+
+    const moments = {
+      quiet: () => watcher.setHidden(true),
+      refreshing: hideDuring(response => !isStream(response)),
+      connecting: hideDuring(isStream),
+      async retrying() {
+        watcher.deliver = () => new Response("busy", { status: 503 });
+        await submit(lead, header + man(++count));
+        await becomes(() => messages(watcher), [staleNotice]);
+        watcher.setHidden(true);
+      },
+    };
+
+    for (const [moment, hide] of Object.entries(moments)) {
+      await hide();
+      watcher.deliver = response => response;
+      await submit(lead, header + man(++count));
+      await sleep(300); // A retry would have come by now.
+      await becomes(() => [moment, watcher.streams.size], [moment, 0]);
+
+      watcher.setHidden(false);
+      const caughtUp = () => [menCounted(watcher), messages(watcher), watcher.streams.size];
+      await becomes(caughtUp, [count, [], 1]);
+    }
+  },
 };
 
 await start();
