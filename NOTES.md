@@ -50,4 +50,4 @@
 - A log with a bad header, a bad form or too many readings is refused whole, and isn't recorded.
 - A form is bad if it has anything besides its three fields and one file, as that could be a log.
 - A dashboard that loses its server, or hears nothing from it for 45 seconds, says that its figures
-  may be out of date, and keeps trying.
+  may be out of date, and keeps trying. One in a hidden tab rests, and catches up when it's shown.

@@ -34,22 +34,33 @@ async function follow(signal, onHeard) {
   }
 }
 
+let connection = null; // Aborting this ends the stream, and any refresh.
+let timer; // the connection's deadline, or else the next try
+
+function resetTimer(ms, action) {
+  clearTimeout(timer);
+  timer = setTimeout(action, ms);
+}
+
 // Each new stream begins with an event, so starting again makes up for whatever was missed.
 async function listen() {
-  const ending = new AbortController();
-  let deadline;
-  const extendDeadline = () => {
-    clearTimeout(deadline);
-    deadline = setTimeout(() => ending.abort(), longestSilence);
-  };
-
+  if (connection || document.hidden) return;
+  connection = new AbortController();
+  const extendDeadline = () => resetTimer(longestSilence, () => connection.abort());
   extendDeadline();
-  await follow(ending.signal, extendDeadline).catch(console.warn);
-  clearTimeout(deadline);
-  ending.abort();
+  await follow(connection.signal, extendDeadline).catch(console.warn);
+
+  connection.abort();
+  connection = null;
   notice.textContent = staleNotice;
-  setTimeout(listen, retryDelay);
+  resetTimer(retryDelay, listen);
 }
+
+// A browser's tabs share six connections to the server, so a hidden one mustn't hold any.
+document.addEventListener("visibilitychange", () => {
+  if (document.hidden) connection?.abort();
+  else listen();
+});
 
 listen();
 
