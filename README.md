@@ -29,6 +29,7 @@ The live dashboard and its upload form are at http://127.0.0.1:8080. Or, from a 
 | `GET /categories`, `/categories.csv` | Each category's count, mean, progress and standard mass |
 | `GET /categories/:name/standard-mass` | The published mass, or 409 with `still_needed` |
 | `GET /events` | Sends the event `changed` at first, and after each upload |
+| `GET /healthz` | Says that the server is up |
 
 `station` is an airport's code, `season` is summer or winter, and `route_type` is domestic,
 regional, intercontinental or charter.
@@ -52,11 +53,12 @@ is that scale's number for the weighing. `mass_kg` always has one decimal, as in
   reported once, under its own number. A valid line gives the scale, number, category and mass that
   are written in it, and any other is rejected for its first fault. So is a last line that may have
   been cut short (NOTES.md). src/log_format.stet says what's valid, and what's taken for a header.
-- **Counting.** An upload counts no lines but those of its form's one file. When a log is counted,
-  each line ends up stored as a weighing or listed as rejected. Each new weighing is the log's first
-  valid reading with a scale and number that hadn't been counted. A valid reading is only rejected if
-  those were counted with another category or mass, so a repeat never is. Counting the same readings
-  again moves no figure.
+- **Counting.** An upload counts no lines but those of its form's one file, and isn't accepted with
+  a second file or an unknown field. When a log is counted, each line ends up stored as a weighing or
+  listed as rejected. Each new weighing is the log's first valid reading with a scale and number that
+  hadn't been counted. A valid reading is only rejected if those were counted with another category
+  or mass. So a repeat never is, unless it's on a last line that may have been cut short. Counting
+  the same readings again moves no figure.
 - **What's saved.** On every route, each category's totals follow its stored weighings, and the
   uploads' numbers of counted and rejected readings add up to the rows that were saved. No route
   edits or removes a weighing, a rejected line or an upload.
@@ -75,7 +77,7 @@ They don't say that a valid upload goes on to be counted, and they don't rule ou
 **Checked as it runs:** a stored weighing is plausible for its category, and an upload's rejected
 lines are saved under that upload.
 
-**Only tested:** that a valid upload is counted, the form's other fields and its size limit, which
+**Only tested:** that a valid upload is counted, the form's other fields, the 4 MiB limit, which
 tokens are a lead's, writing the figures and the rejected lines as JSON, CSV and pages, the live
 events, uploads at the same time, and crashes and disk faults.
 

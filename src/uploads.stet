@@ -100,9 +100,9 @@ fn add(lead: SignedIn<Text>, request: Request, form: multipart.Form) -> Response
     any lines_of(_) returned read_lines { read_lines == counted }
   }
 
-  // Nothing that was sent is ignored: an upload that succeeds had no field that isn't recorded.
+  // Nothing that was sent is ignored: an upload that succeeds had one file, and no unknown field.
   claim if succeeds {
-    every (name, _) in form.fields.all {
+    form.files.size == 1 and every (name, _) in form.fields.all {
       name == "station" or name == "season" or name == "route_type"
     }
   }
