@@ -99,8 +99,10 @@ pub fn parse(log: Str) -> List<Line> {
       every each in texts[..at] { each.is_blank() }
     }
 
+    // The next line's number is higher than any so far, which keeps them in order.
     invariant every line in lines { line.number <= at }
 
+    // No reading above this line was left out.
     invariant every done in 0..at {
       if has_reading_at(texts, done) {
         any line in lines { line.number == done + 1 }
