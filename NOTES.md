@@ -1,54 +1,48 @@
 # Notes
 
 ## Open questions
-- **Is a floor of 30 weighings right?** SPEC.md gives no least sample. But by its formula alone, two
-  passengers who weigh the same have no deviation, and would set a standard mass. So nothing is
-  published from fewer than 30. A regulator may ask for far more.
-- **Is 1.96 right for 95% confidence?** It's the normal distribution's figure. Student's t is stricter
-  for a small sample: by it, a mass from 30 weighings can have an error of 1.04%.
-- **What if a scale's counter is reset, or two scales share a name?** A reading is known by its scale
-  and number alone. So in a log whose numbers were partly used before, those lines are rejected, or
-  taken for repeats if their masses happen to match, and the rest are counted. If that whole log is
-  then sent under a new name, **the rest are counted twice.** The alternative is to refuse a log
-  whole if any of its numbers clash.
-- **Should a whole log need a last line break?** It does if its last column is the scale, the reading
-  or the category. Without one its last line is rejected, even if it's whole, since a cut there
-  wouldn't show. The alternative is to count that line, and risk counting a weighing twice.
-- **What does a scale's log look like?** SPEC.md doesn't say. It's taken to be CSV, with a scale, a
-  reading's number, a category and a mass on each line.
-- **What's plausible?** SPEC.md gives no ranges. They're taken to be 30 to 300 kg for an adult, 5 to
-  100 kg for a child, and 0.1 to 30 kg for a carry-on bag.
-- **Should a station, a season or a route type have standard masses of its own?** They're recorded
-  with each upload, but all uploads make up one survey, with one standard mass for each category.
-- **Should an upload be able to be withdrawn?** It can't be, even if its scale was found to be
-  faulty or its form was filled in wrongly.
-- **Who may do what?** Only a survey lead may upload. Anyone who can reach the server may read.
-  That includes the leads' names and the text of rejected lines, with any extra columns, such as a
-  passenger's name or seat. The alternative is to need a lead's token for uploads' lists and reports.
+None.
 
 ## Rules that must always hold
 1. No standard mass is published from a sample too small for 1% error at 95% confidence. A refusal
    says how many more weighings are needed.
 2. A published mass is the mean, rounded up to the whole kilogram. It's never below the mean.
 3. No weighing is counted twice, however often its log is uploaded.
-4. No reading is dropped unseen. Each is counted, was counted before, or is listed as rejected.
+4. No reading of a standing upload is dropped unseen. Each is counted, is a repeat of one that's
+   counted, or is listed as rejected. README.md gives the limit for older data.
 5. An implausible reading never moves a mean.
 6. A category's figures come from just the weighings that were counted in it.
 7. An upload is saved whole or not at all, and one that was acknowledged is never lost.
 8. Each weighing is a reading from an uploaded log, just as it was written. A repeat is never listed
    as rejected, unless its line may have been cut short.
+9. The figures are those that the standing uploads alone would give, in their order, whatever was
+   withdrawn and when. So are those uploads' numbers, means and rejected lines. The same limit for
+   older data applies.
+10. A withdrawal is saved whole or not at all, and neither it nor its upload ever leaves the record.
+    A withdrawn upload keeps the numbers, means and rejected lines that it had just before.
+11. Nothing but a withdrawal changes what an earlier upload counted or listed.
+12. Only a survey lead may upload or withdraw, and any lead may withdraw any upload.
 
 ## Other rules
+- All standing uploads make up one survey, with one standard mass for each category, whatever their
+  stations, seasons and route types.
+- Anyone who may read sees the leads' names, their reasons for withdrawing, and the text of rejected
+  lines, with any extra columns, such as a passenger's name or seat.
 - The deviation is the sample's, with n − 1. The size that's required is worked out again at each
-  upload, so it can rise or fall, and a mass that was published can change or be refused again.
+  upload and withdrawal, so it can rise or fall, and a published mass can change or be refused again.
 - The mean is shown to the nearest 0.01 kg, but the standard mass comes from the exact mean. So a
   mean that's shown as 80.00 can be published as 81.
 - A reading is known by its scale and number alone, whatever station it's uploaded under. Case and
   surrounding spaces in a scale's name don't matter, and nor do zeros before a number.
 - If a scale and number come again with another category or mass, the first stands and the later
-  one is rejected. So a scale whose counter is reset needs a new name, before its log is uploaded.
+  one is rejected. The rest of its log is counted.
+- When a weighing's upload is withdrawn, the next standing line with its scale and number takes its
+  place. So the weighing is only `kept` if that line agrees with it, even if a later one does.
+- A withdrawal's reason is trimmed of any Unicode white space, and its characters are code points.
+  A bad reason gets 400 even if the upload is unknown or already withdrawn.
 - A rejected line doesn't use up its number, so a corrected log is counted. The line stays on its
-  upload's list, and is listed again under each upload that has it.
+  upload's list, and is listed again under each upload that has it. Only a line that was rejected as
+  `number_taken` can leave a list, when a withdrawal has it judged again.
 - A line that can't be read is rejected by itself, and the rest of its log is counted. That includes
   a mass with no decimal, which might be in tenths or cut short. A cell can't have a line break.
 - A mass may have a sign, and needs no digit before its point. So .5 is 0.5 kg, and -0.5 is rejected
