@@ -1,4 +1,4 @@
-// The pages for people: the dashboard, and each upload's report of its rejected lines.
+// The pages for people: the dashboard, and each upload's report.
 import markup
 import time
 import server/http { Anyone, Request, Response }
@@ -6,7 +6,8 @@ import server/page
 import server/updates
 import server/verbs { Verbs }
 import ./results { Figures }
-import ./state { database, RouteType, Season }
+import ./sample { MeanKg }
+import ./state { database, RouteType, Season, Share }
 import ./uploads { Listing, RejectedLine, Report, Summary, Wanted }
 
 const style: Html = embed "style.html"
@@ -102,7 +103,6 @@ fn figures_section(all: [Figures]) -> Html {
 
 fn figures_row(figures: Figures) -> Html {
   Figures { category: kind, count, mean_kg, required, still_needed, standard_mass_kg } = figures
-  mean = if mean_kg is some(kg) { "{kg} kg" } else { "–" }
   verdict: Html = if standard_mass_kg is some(kg) {
     "<td class='published'>{kg} kg</td>"
   } else {
@@ -111,10 +111,14 @@ fn figures_row(figures: Figures) -> Html {
 
   """
     <tr><th>{kind.title}</th><td class="number">{count.with_commas()}</td>
-    <td class="number">{mean}</td>
+    <td class="number">{mean_text(mean_kg)}</td>
     <td><progress value="{count}" max="{required}"></progress>
     {count.with_commas()} of {required.with_commas()}</td>{verdict}</tr>
     """
+}
+
+fn mean_text(mean: MeanKg?) -> Text {
+  if mean is some(kg) { "{kg} kg" } else { "–" }
 }
 
 fn uploads_section(listing: Listing) -> Html {
@@ -146,7 +150,7 @@ fn upload_row(upload: Summary) -> Html {
   }
 
   """
-    <tr><td><code>{upload.file_name}</code></td>
+    <tr><td><code>{upload.file_name}</code> <a href="/reports/{upload.id}">Details</a></td>
     <td>{time.date(upload.uploaded_at)} by {upload.uploaded_by}</td>
     <td>{upload.station}</td><td>{upload.season.name}</td><td>{upload.route_type.name}</td>
     <td class="number">{upload.counted.with_commas()}</td>
@@ -164,12 +168,24 @@ fn report_section(report: Report) -> Html {
   """
     <p><a href="/">Back to the dashboard</a></p>
     {uploads_table([report.upload])}
+    <h2>Counted under this upload</h2>
+    <table>
+    <tr><th>Category</th><th class="number">Weighings</th><th class="number">Mean</th></tr>
+    {report.categories.map(share => share_row(share))}
+    </table>
     <h2>Rejected lines</h2>
     <table>
     <tr><th class="number">Line</th><th>Text</th><th>Why</th></tr>
     {report.rejections.map(rejected => rejected_row(rejected))}
     </table>
     {more}
+    """
+}
+
+fn share_row(share: Share) -> Html {
+  """
+    <tr><th>{share.category.title}</th><td class="number">{share.count.with_commas()}</td>
+    <td class="number">{mean_text(share.mean_kg)}</td></tr>
     """
 }
 

@@ -285,6 +285,42 @@ test "rejected readings are listed under their own upload, and move no mean" {
   })
 }
 
+// The text of the first row on a page that contains `title`.
+fn row_on(path: Str, title: Str) -> Text {
+  rows = anonymous().get(path).body.split_text("<tr").list()
+  row = rows[1..].first_where(text => text.contains(title)) else panic("{title} has no row")
+  row.cut_text("</tr>").0
+}
+
+test "an upload has the count and mean of what's counted under it, in each category" {
+  with_server(() => {
+    first = upload("G1,1,M,80.0\nG1,2,F,60.0").text_at("id")
+    id = upload("G1,1,M,80.0\nG1,2,F,61.0\nG1,3,B,7.0\nG1,4,B,7.1\nG1,5,B,7.1\nG1,6,M,176.0")
+      .text_at("id")
+    report = anonymous().get("/uploads/{id}")
+    expect List.filled_by(report.int_at("categories.size"), at => report.json_at("categories.{at}"))
+      == [
+        `{"category":"adult_male","count":1,"mean_kg":176.00}`,
+        `{"category":"adult_female","count":0,"mean_kg":null}`,
+        `{"category":"child","count":0,"mean_kg":null}`,
+        `{"category":"carry_on_bag","count":3,"mean_kg":7.07}`,
+      ]
+
+    for (title, count, mean) in [
+      ("Adult male", ">1<", ">176.00 kg<"),
+      ("Adult female", ">0<", ">–<"),
+      ("Child", ">0<", ">–<"),
+      ("Carry-on bag", ">3<", ">7.07 kg<"),
+    ] {
+      row = row_on("/reports/{id}", title)
+      expect row.contains(count) and row.contains(mean)
+    }
+
+    // The first has no rejected lines, and is linked to all the same.
+    expect anonymous().get("/").body.contains("href=\"/reports/{first}\"")
+  })
+}
+
 test "a long list of rejections goes on to a second page" {
   with_server(() => {
     id = upload("x\n".repeat(501)).text_at("id")

@@ -37,8 +37,13 @@ pub fn Sample.adding(self, mass: Tenths) -> Sample {
 pub fn Sample.mean_kg(self) -> MeanKg? {
   claim @has_mean(result)
 
-  if @count == 0 { return none }
-  MeanKg.units(@sum * 10).div(@count, :half_up)
+  mean_kg_of(@count, @sum)
+}
+
+// The same for any `count` weighings whose masses add up to `sum` tenths.
+pub fn mean_kg_of(count: Size, sum: Size) -> MeanKg? {
+  if count == 0 { return none }
+  MeanKg.units(sum * 10).div(count, :half_up)
 }
 
 // Whether `mean` is within half a hundredth of a kilogram of the exact one, with a tie going up.

@@ -1,8 +1,9 @@
 // The stored data, and the rules that every change to it follows.
+import json { Json }
 import server/saved_state { Tx }
 import server/store
 import ./category { Category, Tenths }
-import ./sample { Sample }
+import ./sample { MeanKg, Sample }
 import ./scale_log { Reason }
 
 pub type Season = summer | winter
@@ -17,16 +18,32 @@ pub data Source { lead: Text, at: Moment, station: Station, season: Season, rout
 // What became of a log's readings. A repeat is one that had already been counted.
 pub data Tally { counted: Size = 0, repeated: Size = 0, rejected: Size = 0 }
 
+// The weighings that are counted under one upload, in one category.
+pub data Share { category: Category, count: Int, mean_kg: MeanKg? }
+pub Share is Json { writes_null = true }
+
 pub data Upload { source: Source, file_name: Text, tally: Tally }
 
 pub data Weighing { category: Category, mass: Tenths, upload_id: Text }
   where category.is_plausible(mass)
 
+// `share` is an upload's id and a category's name.
+pub data WeighingIndexes { share: store.Index<(Text, Text)> }
+
+pub WeighingIndexes is store.Indexes<(Text, Int), Weighing> {
+  fn add_keys(edit self, _key: (Text, Int), weighing: Weighing) {
+    @share.add_amount((weighing.upload_id, weighing.category.name), weighing.mass)
+  }
+}
+
+// By scale and number.
+pub type Weighings = store.Table<(Text, Int), Weighing, store.InMemory, WeighingIndexes>
+
 pub data Rejection { text: Text, reason: Reason }
 
 pub type State {
-  pub uploads: store.Table<Text, Upload> = store.Table(),               // by id, oldest first
-  pub weighings: store.Table<(Text, Int), Weighing> = store.Table(),    // by scale and number
+  pub uploads: store.Table<Text, Upload> = store.Table(),  // by id, oldest first
+  pub weighings: Weighings = store.Table(),
   pub rejections: store.Table<(Text, Int), Rejection> = store.Table(),  // by upload and line
   pub samples: store.Table<Text, Sample> = store.Table(),               // by the category's name
 }
@@ -39,6 +56,15 @@ pub fn State.sample(self, category: Category) -> Sample {
   claim if @samples.row(category.name) is some(saved) { result == saved } else { result.count == 0 }
 
   @samples.get(category.name) else Sample.empty()  // It has no row until its first weighing.
+}
+
+// What's counted under an upload, in each category.
+pub fn State.shares(self, upload_id: Str) -> List<Share> {
+  Category.all.map(kind => {
+    count = @weighings.count_by(it => it.share, (upload_id, kind.name))
+    sum = @weighings.sum_by(it => it.share, (upload_id, kind.name))
+    Share { category: kind, count, mean_kg: sample.mean_kg_of(count, sum) }
+  })
 }
 
 // Whether each category's `total` moved by as much as the `amount`s of its weighings did.

@@ -7,7 +7,7 @@ import server/verbs { Verbs }
 import ./counting
 import ./sample { SampleFull }
 import ./scale_log { Line, Reason }
-import ./state { database, RouteType, Season, Source, State, Station, Upload }
+import ./state { database, RouteType, Season, Share, Source, State, Station, Upload }
 
 const max_log_bytes = 4 << 20
 const max_form_bytes = max_log_bytes + 65_536  // with room for the fields and each part's headers
@@ -73,10 +73,16 @@ fn list(_: Anyone, request: Request, wanted: Wanted) -> Listing {
 
 pub data RejectedLine { line: Int, text: Text, reason: Reason, explanation: Text }
 
-pub data Report { upload: Summary, rejections: List<RejectedLine>, next: Text? }
+pub data Report {
+  upload: Summary,
+  categories: List<Share>,
+  rejections: List<RejectedLine>,
+  next: Text?,
+}
+
 pub Report is Json { writes_null = true }
 
-// An upload, with a page of its rejected lines. Fails with 404 if there's no such upload.
+// An upload, with its means and a page of its rejected lines. Fails with 404 if there's none.
 pub fn report(state: State, id: Str, from: Str) -> Report {
   upload = error.found(state.uploads.get(id))
   page = state.rejections.all()
@@ -86,7 +92,12 @@ pub fn report(state: State, id: Str, from: Str) -> Report {
       some(RejectedLine { line, text: rejection.text, reason, explanation: reason.explanation })
     })
 
-  Report { upload: summary_of(id, upload), rejections: page.items, next: page.next }
+  Report {
+    upload: summary_of(id, upload),
+    categories: state.shares(id),
+    rejections: page.items,
+    next: page.next,
+  }
 }
 
 fn show(_: Anyone, request: Request, id: Str, wanted: Wanted) -> Report {
