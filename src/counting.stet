@@ -2,7 +2,7 @@
 import ./category { Category }
 import ./sample
 import ./scale_log { Line, Reading }
-import ./state { Rejection, State, Tally, Weighing }
+import ./state { Duplicate, Rejection, State, Tally, Weighing }
 
 // Adds each line to its category's sample or lists it as rejected, unless it was counted before.
 // A rejected line doesn't use up its reading's number, so a corrected log can still be counted.
@@ -72,20 +72,29 @@ pub fn count_lines(edit state: State, upload_id: Str, lines: [Line]) -> Tally {
         and identical(state.weighings, old state.weighings)
     }
 
-    match outcome_of(state, line) {
-      :new(reading) => {
-        add_weighing(edit state, upload_id, reading)
-        tally.counted += 1
-      }
-      :repeat => tally.repeated += 1
-      :rejected(reason) => {
-        state.rejections.insert((upload_id, line.number), Rejection { text: line.text, reason })
-        tally.rejected += 1
-      }
+    if line.content is :reading(reading) and state.weighings.has((reading.scale, reading.number)) {
+      state.duplicates.insert((upload_id, line.number), Duplicate { text: line.text, reading })
     }
+
+    judge(edit state, upload_id, line, edit tally)
   }
 
   tally
+}
+
+// Counts one line or lists it as rejected, unless it's a repeat, and adds it to its upload's tally.
+fn judge(edit state: State, upload_id: Str, line: Line, edit tally: Tally) {
+  match outcome_of(state, line) {
+    :new(reading) => {
+      add_weighing(edit state, upload_id, reading)
+      tally.counted += 1
+    }
+    :repeat => tally.repeated += 1
+    :rejected(reason) => {
+      state.rejections.insert((upload_id, line.number), Rejection { text: line.text, reason })
+      tally.rejected += 1
+    }
+  }
 }
 
 spec fn is_counted(state: State, line: Line) -> Bool {

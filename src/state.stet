@@ -4,7 +4,7 @@ import server/saved_state { Tx }
 import server/store
 import ./category { Category, Tenths }
 import ./sample { MeanKg, Sample }
-import ./scale_log { Reason }
+import ./scale_log { Reading, Reason }
 
 pub type Season = summer | winter
 pub type RouteType = domestic | regional | intercontinental | charter
@@ -36,14 +36,28 @@ pub WeighingIndexes is store.Indexes<(Text, Int), Weighing> {
   }
 }
 
-// By scale and number.
-pub type Weighings = store.Table<(Text, Int), Weighing, store.InMemory, WeighingIndexes>
+// A valid line whose scale and number were already counted, so it's a repeat or was rejected as
+// `number_taken`. It's kept whole so that it can be judged again. Older uploads have none.
+pub data Duplicate { text: Text, reading: Reading }
+
+// `number` is a scale and a number.
+pub data DuplicateIndexes { number: store.Index<(Text, Int)> }
+
+pub DuplicateIndexes is store.Indexes<(Text, Int), Duplicate> {
+  fn add_keys(edit self, _key: (Text, Int), duplicate: Duplicate) {
+    @number.add((duplicate.reading.scale, duplicate.reading.number))
+  }
+}
+
+type Weighings = store.Table<(Text, Int), Weighing, store.InMemory, WeighingIndexes>
+type Duplicates = store.Table<(Text, Int), Duplicate, store.InMemory, DuplicateIndexes>
 
 pub data Rejection { text: Text, reason: Reason }
 
 pub type State {
-  pub uploads: store.Table<Text, Upload> = store.Table(),  // by id, oldest first
-  pub weighings: Weighings = store.Table(),
+  pub uploads: store.Table<Text, Upload> = store.Table(),               // by id, oldest first
+  pub weighings: Weighings = store.Table(),                             // by scale and number
+  pub duplicates: Duplicates = store.Table(),                           // by upload and line
   pub rejections: store.Table<(Text, Int), Rejection> = store.Table(),  // by upload and line
   pub samples: store.Table<Text, Sample> = store.Table(),               // by the category's name
 }
@@ -88,10 +102,11 @@ pub State is saved_state.Stored {
   // This runs after every change. If a rule is broken, nothing is saved.
   fn rules(before: State, after: State, edit tx: Tx) {
     // A new table won't compile until it's listed here.
-    State { uploads, weighings, rejections, samples: _ } = after
+    State { uploads, weighings, duplicates, rejections, samples: _ } = after
 
     // A weighing's row is what stops its number from being counted again.
     only_added_to = weighings.all_old_rows(before.weighings, _ => false)
+      and duplicates.all_old_rows(before.duplicates, _ => false)
       and rejections.all_old_rows(before.rejections, _ => false)
       and uploads.all_old_rows(before.uploads, _ => false)
     kept_only_added_to = tx.keeps_rule("what's recorded is never edited or removed", only_added_to)
