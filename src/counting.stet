@@ -83,7 +83,7 @@ pub fn count_lines(edit state: State, upload_id: Str, lines: [Line]) -> Tally {
 }
 
 // Counts one line or lists it as rejected, unless it's a repeat, and adds it to its upload's tally.
-fn judge(edit state: State, upload_id: Str, line: Line, edit tally: Tally) {
+pub fn judge(edit state: State, upload_id: Str, line: Line, edit tally: Tally) {
   match outcome_of(state, line) {
     :new(reading) => {
       add_weighing(edit state, upload_id, reading)

@@ -33,6 +33,15 @@ pub fn Sample.adding(self, mass: Tenths) -> Sample {
   Sample { count: @count + 1, sum: @sum + mass, sum_of_squares: @sum_of_squares + mass * mass }
 }
 
+// The totals without a weighing that was added earlier.
+pub fn Sample.without(self, mass: Tenths) -> Sample {
+  claim result.count == @count - 1
+    and result.sum == @sum - mass
+    and result.sum_of_squares == @sum_of_squares - mass * mass
+
+  Sample { count: @count - 1, sum: @sum - mass, sum_of_squares: @sum_of_squares - mass * mass }
+}
+
 // The mean to the nearest 0.01 kg, which is only for showing. An empty sample has none.
 pub fn Sample.mean_kg(self) -> MeanKg? {
   claim @has_mean(result)

@@ -22,7 +22,14 @@ pub data Tally { counted: Size = 0, repeated: Size = 0, rejected: Size = 0 }
 pub data Share { category: Category, count: Int, mean_kg: MeanKg? }
 pub Share is Json { writes_null = true }
 
-pub data Upload { source: Source, file_name: Text, tally: Tally }
+// A lead's reason for withdrawing an upload.
+pub type Why = Text where 1 <= it.char_count() <= 500
+
+// `shares` are the upload's from just before, since its weighings are gone.
+pub data Withdrawal { by: Text, at: Moment, reason: Why, shares: List<Share> }
+
+// An upload is *standing* until it's withdrawn.
+pub data Upload { source: Source, file_name: Text, tally: Tally, withdrawal: Withdrawal? = none }
 
 pub data Weighing { category: Category, mass: Tenths, upload_id: Text }
   where category.is_plausible(mass)
@@ -60,6 +67,7 @@ pub type State {
   pub duplicates: Duplicates = store.Table(),                           // by upload and line
   pub rejections: store.Table<(Text, Int), Rejection> = store.Table(),  // by upload and line
   pub samples: store.Table<Text, Sample> = store.Table(),               // by the category's name
+  pub withdrawal_count: Size = 0,
 }
 
 pub State is store.Tables
@@ -72,8 +80,9 @@ pub fn State.sample(self, category: Category) -> Sample {
   @samples.get(category.name) else Sample.empty()  // It has no row until its first weighing.
 }
 
-// What's counted under an upload, in each category.
+// What's counted under an upload, in each category, or what was until it was withdrawn.
 pub fn State.shares(self, upload_id: Str) -> List<Share> {
+  if @uploads.get(upload_id)?.withdrawal is some(withdrawal) { return withdrawal.shares }
   Category.all.map(kind => {
     count = @weighings.count_by(it => it.share, (upload_id, kind.name))
     sum = @weighings.sum_by(it => it.share, (upload_id, kind.name))
@@ -102,7 +111,7 @@ pub State is saved_state.Stored {
   // This runs after every change. If a rule is broken, nothing is saved.
   fn rules(before: State, after: State, edit tx: Tx) {
     // A new table won't compile until it's listed here.
-    State { uploads, weighings, duplicates, rejections, samples: _ } = after
+    State { uploads, weighings, duplicates, rejections, samples: _, withdrawal_count: _ } = after
 
     // A weighing's row is what stops its number from being counted again.
     only_added_to = weighings.all_old_rows(before.weighings, _ => false)

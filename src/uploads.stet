@@ -37,7 +37,7 @@ pub data Summary is Json {
 }
 
 fn summary_of(id: Str, upload: Upload) -> Summary {
-  Upload { source, file_name, tally } = upload
+  Upload { source, file_name, tally, .. } = upload
   Summary {
     id,
     file_name,
