@@ -18,6 +18,8 @@ pub data Source { lead: Text, at: Moment, station: Station, season: Season, rout
 // What became of a log's readings. A repeat is one that had already been counted.
 pub data Tally { counted: Size = 0, repeated: Size = 0, rejected: Size = 0 }
 
+fn Tally.lines(self) -> Int { @counted + @repeated + @rejected }
+
 // The weighings that are counted under one upload, in one category.
 pub data Share { category: Category, count: Int, mean_kg: MeanKg? }
 pub Share is Json { writes_null = true }
@@ -30,6 +32,21 @@ pub data Withdrawal { by: Text, at: Moment, reason: Why, shares: List<Share> }
 
 // An upload is *standing* until it's withdrawn.
 pub data Upload { source: Source, file_name: Text, tally: Tally, withdrawal: Withdrawal? = none }
+
+pub fn Upload.is_withdrawn(self) -> Bool { @withdrawal is not none }
+
+fn Upload.counted_now(self) -> Size {
+  if @is_withdrawn() { 0 } else { @tally.counted }
+}
+
+// A standing upload may have its lines judged again, or be withdrawn as it is.
+fn Upload.may_become(self, later: Upload) -> Bool {
+  not @is_withdrawn()
+    and later.source == @source
+    and later.file_name == @file_name
+    and later.tally.lines() == @tally.lines()
+    and (later.tally == @tally or not later.is_withdrawn())
+}
 
 pub data Weighing { category: Category, mass: Tenths, upload_id: Text }
   where category.is_plausible(mass)
@@ -80,6 +97,10 @@ pub fn State.sample(self, category: Category) -> Sample {
   @samples.get(category.name) else Sample.empty()  // It has no row until its first weighing.
 }
 
+fn State.is_withdrawn(self, upload_id: Str) -> Bool {
+  @uploads.get(upload_id)?.withdrawal is not none
+}
+
 // What's counted under an upload, in each category, or what was until it was withdrawn.
 pub fn State.shares(self, upload_id: Str) -> List<Share> {
   if @uploads.get(upload_id)?.withdrawal is some(withdrawal) { return withdrawal.shares }
@@ -111,15 +132,43 @@ pub State is saved_state.Stored {
   // This runs after every change. If a rule is broken, nothing is saved.
   fn rules(before: State, after: State, edit tx: Tx) {
     // A new table won't compile until it's listed here.
-    State { uploads, weighings, duplicates, rejections, samples: _, withdrawal_count: _ } = after
+    State { uploads, weighings, duplicates, rejections, samples: _, withdrawal_count } = after
+
+    withdrawals_match = uploads.total_change(before.uploads, upload => Int(upload.is_withdrawn()))
+      == i128(withdrawal_count) - i128(before.withdrawal_count)
+    kept_withdrawals_match = tx.keeps_rule("each withdrawal is counted", withdrawals_match)
+    proved require kept_withdrawals_match
+
+    only_added_to = withdrawal_count > before.withdrawal_count
+      or (weighings.all_old_rows(before.weighings, _ => false)
+        and duplicates.all_old_rows(before.duplicates, _ => false)
+        and rejections.all_old_rows(before.rejections, _ => false)
+        and uploads.all_old_rows(before.uploads, _ => false))
+    kept_only_added_to =
+      tx.keeps_rule("only a withdrawal edits or removes what's recorded", only_added_to)
+    proved require kept_only_added_to
 
     // A weighing's row is what stops its number from being counted again.
-    only_added_to = weighings.all_old_rows(before.weighings, _ => false)
-      and duplicates.all_old_rows(before.duplicates, _ => false)
-      and rejections.all_old_rows(before.rejections, _ => false)
-      and uploads.all_old_rows(before.uploads, _ => false)
-    kept_only_added_to = tx.keeps_rule("what's recorded is never edited or removed", only_added_to)
-    proved require kept_only_added_to
+    weighings_stay =
+      weighings.all_old_rows(before.weighings, it => after.is_withdrawn(it.upload_id))
+    kept_weighings_stay = tx.keeps_rule("a standing upload keeps its weighings", weighings_stay)
+    proved require kept_weighings_stay
+
+    uploads_stay = uploads.all_changes(before.uploads, (_, was, now) => {
+      earlier = was else return true
+      now is some(later) and earlier.may_become(later)
+    })
+
+    kept_uploads_stay = tx.keeps_rule("an upload and its withdrawal stay on record", uploads_stay)
+    proved require kept_uploads_stay
+
+    // An older upload has no duplicates, so its lines stay.
+    lines_stay = rejections.all_changes(before.rejections, (place, was, _) => {
+      not after.is_withdrawn(place.0) and (was is none or before.duplicates.has(place))
+    })
+
+    kept_lines_stay = tx.keeps_rule("only a standing upload's duplicates are relisted", lines_stay)
+    proved require kept_lines_stay
 
     samples_match = adds_up(before, after, _ => 1, totals => totals.count)
       and adds_up(before, after, weighing => weighing.mass, totals => totals.sum)
@@ -128,7 +177,7 @@ pub State is saved_state.Stored {
       tx.keeps_rule("each category's sample adds up its own weighings", samples_match)
     proved require kept_samples_match
 
-    tallies_match = uploads.total_change(before.uploads, upload => upload.tally.counted)
+    tallies_match = uploads.total_change(before.uploads, upload => upload.counted_now())
         == weighings.total_change(before.weighings, _ => 1)
       and uploads.total_change(before.uploads, upload => upload.tally.rejected)
         == rejections.total_change(before.rejections, _ => 1)
@@ -140,5 +189,12 @@ pub State is saved_state.Stored {
     })
 
     tx.guard_rule("an upload's rejected lines are listed under it", are_listed)
+
+    are_counted = uploads.all_changes(before.uploads, (id, _, upload) => {
+      upload?.counted_now()
+        == Category.all.sum(kind => { weighings.count_by(it => it.share, (id, kind.name)) })
+    })
+
+    tx.guard_rule("an upload's weighings are counted under it while it stands", are_counted)
   }
 }

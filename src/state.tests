@@ -13,9 +13,11 @@ fn upload_of(tally: Tally) -> Upload {
   Upload { source, file_name: "g1.csv", tally }
 }
 
-// Adds an upload with one child of 30 kg and one rejected line.
+// Adds an upload with one child of 30 kg, one rejected line and one repeat.
 fn add_upload(edit state: State, id: Str, number: Int) {
-  state.uploads.insert(id, upload_of(Tally { counted: 1, rejected: 1 }))
+  state.uploads.insert(id, upload_of(Tally { counted: 1, repeated: 1, rejected: 1 }))
+  reading = Reading { scale: "G1", number, category: :child, mass: 300 }
+  state.duplicates.insert((id, 4), Duplicate { text: "G1,{number},C,30.0", reading })
   state.weighings.insert(("G1", number), Weighing { category: :child, mass: 300, upload_id: id })
   state.rejections.insert((id, 3), Rejection { text: "?", reason: :malformed_line })
   state.samples.put("child", state.sample(:child).adding(300))
@@ -36,8 +38,9 @@ test "an honest upload breaks no rule" {
   expect rule_broken_by(_ => {}) is none
 }
 
-test "what's recorded is never edited or removed" {
-  rule = "what's recorded is never edited or removed"
+test "only a withdrawal edits or removes what's recorded" {
+  rule = "only a withdrawal edits or removes what's recorded"
+  expect rule_broken_by(state => state.duplicates.remove(("a", 4))) == rule
   expect rule_broken_by(state => state.weighings.remove(("G1", 1))) == rule
   expect rule_broken_by(state => state.rejections.remove(("a", 3))) == rule
   expect rule_broken_by(state => state.uploads.put("a", upload_of(Tally {}))) == rule
@@ -68,4 +71,84 @@ test "an upload's rejected lines are listed under it" {
     state.rejections.remove(("b", 3))
     state.rejections.insert(("a", 4), Rejection { text: "?", reason: :malformed_line })
   }) == "an upload's rejected lines are listed under it"
+}
+
+test "an upload's weighings are counted under it while it stands" {
+  misplaced = Weighing { category: :child, mass: 300, upload_id: "a" }
+  expect rule_broken_by(state => state.weighings.put(("G1", 2), misplaced))
+    == "an upload's weighings are counted under it while it stands"
+}
+
+// Withdraws an upload that `add_upload` made.
+fn withdraw(edit state: State, id: Str, number: Int) {
+  withdrawal = Withdrawal {
+    by: "bo",
+    at: Moment.epoch(),
+    reason: "Faulty",
+    shares: state.shares(id),
+  }
+
+  expect state.uploads.update(id, upload => { upload.withdrawal = withdrawal })
+  state.withdrawal_count += 1
+  state.weighings.remove(("G1", number))
+  state.duplicates.remove((id, 4))
+  state.samples.put("child", state.sample(:child).without(300))
+}
+
+// Upload a was withdrawn earlier, and c stands. The change withdraws b, and then makes this edit.
+fn rule_broken_in_withdrawal(make_edit: fn(edit State)) -> Text? {
+  var before = State {}
+  for number, id in ["a", "b", "c"] { add_upload(edit before, id, number) }
+  withdraw(edit before, "a", 0)
+  var after = copy before, tx = saved_state.fake_tx("bo", Moment.epoch())
+  withdraw(edit after, "b", 1)
+  make_edit(edit after)
+  saved_state.run_rules(before, after, edit tx)
+  tx.broken_rule.map(broken => "{broken}")
+}
+
+test "an honest withdrawal breaks no rule" {
+  expect rule_broken_in_withdrawal(_ => {}) is none
+}
+
+test "each withdrawal is counted" {
+  rule = "each withdrawal is counted"
+  expect rule_broken_by(state => state.withdrawal_count += 1) == rule
+  expect rule_broken_in_withdrawal(state => state.withdrawal_count -= 1) == rule
+}
+
+test "a standing upload keeps its weighings" {
+  expect rule_broken_in_withdrawal(state => state.weighings.remove(("G1", 2)))
+    == "a standing upload keeps its weighings"
+}
+
+test "an upload and its withdrawal stay on record" {
+  rule = "an upload and its withdrawal stay on record"
+  expect rule_broken_in_withdrawal(state => state.uploads.remove("c")) == rule
+
+  forgery = each(0..6)
+  expect rule_broken_in_withdrawal(state => {
+    _ = match forgery {
+      0 => state.uploads.update("a", it => {
+        it.withdrawal = it.withdrawal.map(was => Withdrawal { ..was, reason: "Other" })
+      })
+      1 => state.uploads.update("a", it => { it.tally = Tally { counted: 2, rejected: 1 } })
+      2 => state.uploads.update("b", it => { it.tally = Tally { counted: 2, rejected: 1 } })
+      3 => state.uploads.update("c", it => { it.tally.repeated = 0 })
+      4 => state.uploads.update("c", it => { it.source.season = :summer })
+      else => state.uploads.update("c", it => { it.file_name = "g2.csv" })
+    }
+  }) == rule
+}
+
+test "only a standing upload's duplicates are relisted" {
+  rule = "only a standing upload's duplicates are relisted"
+  clash = Rejection { text: "?", reason: :number_taken }
+  for id in ["a", "b", "c"] {
+    expect rule_broken_in_withdrawal(state => state.rejections.remove((id, 3))) == rule
+  }
+
+  for id in ["a", "b"] {
+    expect rule_broken_in_withdrawal(state => state.rejections.insert((id, 4), clash)) == rule
+  }
 }

@@ -14,7 +14,7 @@ pub data Effect { removed: Size = 0, kept: Size = 0, added: Size = 0 }
 
 pub fn withdraw(edit state: State, id: Str, by: Str, at: Moment, reason: Why) -> Effect {
   upload = state.uploads.get(id) else fail Refusal.unknown_upload
-  if upload.withdrawal is not none { fail Refusal.already_withdrawn }
+  if upload.is_withdrawn() { fail Refusal.already_withdrawn }
 
   withdrawal = Withdrawal { by, at, reason, shares: state.shares(id) }
   state.uploads.put(id, Upload { ..upload, withdrawal })
@@ -60,7 +60,7 @@ fn judge_again(edit state: State, place: (Text, Int)) {
   (id, number) = place
   Duplicate { text, reading } = state.duplicates.get(place) else panic("its place was just found")
   var upload = state.uploads.get(id) else panic("an upload is never removed")
-  if upload.withdrawal is not none { panic("a withdrawn upload has no duplicates") }
+  if upload.is_withdrawn() { panic("a withdrawn upload has no duplicates") }
 
   if state.rejections.has(place) {
     state.rejections.remove(place)
