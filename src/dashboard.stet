@@ -23,9 +23,13 @@ pub fn add_routes(edit router: http.Router<Text>) {
   router.stream("GET /events", watch)
 }
 
-// Only an upload changes a figure, and none is ever removed, so their number marks every change.
+// Only uploads and withdrawals change a figure, and neither is ever removed, so their number marks
+// every change.
 fn watch(_: Anyone, edit out: http.Stream, request: Request) {
-  updates.notify_on_change(request, "", edit out, () => some(database.state().uploads.size()))
+  updates.notify_on_change(request, "", edit out, () => {
+    state = database.state()
+    some(state.uploads.size() + state.withdrawal_count)
+  })
 }
 
 fn show_dashboard(_: Anyone, request: Request, wanted: Wanted) -> Response {
@@ -97,7 +101,7 @@ fn figures_section(all: [Figures]) -> Html {
     {all.map(figures => figures_row(figures))}
     </table>
     <p>A mass is published once its sample gives 1% error at 95% confidence. The size that takes is
-    worked out again at each upload. <a href="/categories.csv">Download as CSV</a></p>
+    worked out again at each upload and withdrawal. <a href="/categories.csv">Download as CSV</a></p>
     """
 }
 

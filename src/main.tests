@@ -1,7 +1,8 @@
 // These tests run the real server on a simulated network, disk and clock.
+import json
 import multipart
 import tasks
-import server/scenarios { Reply, TestClient, anonymous, as_user, power_loss, start }
+import server/scenarios { Reply, TestClient, anonymous, as_user, kill, power_loss, start }
 
 with scenarios
 
@@ -527,5 +528,159 @@ test "every route agrees with a plain list of first readings" (actions: Actions)
 
       expect_figures(firsts)
     }
+  })
+}
+
+// Readings with the numbers from `first` to `last`, of men who all have this mass.
+fn log_of(scale: Str, first: Int, last: Int, mass: Str) -> Text {
+  List.filled_by(last - first + 1, at => "{scale},{first + at},M,{mass}\n").join("")
+}
+
+fn upload_id(readings: Str) -> Text { upload(readings).text_at("id") }
+
+fn withdraw_as(client: TestClient, id: Str, reason: Str = "Faulty scale") -> Reply {
+  client.post("/uploads/{id}/withdrawal", json.object().put("reason", reason).finish())
+}
+
+fn effect_of(reply: Reply) -> (Int, Int, Int) {
+  expect reply.status() == 200
+  (reply.int_at("removed"), reply.int_at("kept"), reply.int_at("added"))
+}
+
+fn withdraw(id: Str) -> (Int, Int, Int) { effect_of(withdraw_as(lead("ann"), id)) }
+
+fn report_on(id: Str) -> Reply { anonymous().get("/uploads/{id}") }
+
+fn tally_now(id: Str) -> (Int, Int, Int) {
+  report = report_on(id)
+  (
+    report.int_at("upload.counted"),
+    report.int_at("upload.repeated"),
+    report.int_at("upload.rejected"),
+  )
+}
+
+// The men's count, mean, number still needed and standard mass.
+fn men_figures() -> List<Text> {
+  list = anonymous().get("/categories")
+  ["count", "mean_kg", "still_needed", "standard_mass_kg"].map(
+    key => list.json_at("categories.0.{key}")
+  )
+}
+
+test "a withdrawn upload leaves the figures, and stays on record through a kill" {
+  with_server(() => {
+    first = upload(log_of("G1", 1, 30, "80.0"))
+    (a, b) = (first.text_at("id"), upload_id(log_of("G2", 1, 2, "176.0")))
+    expect first.json_at("withdrawn") == "null"
+    expect men_figures() is ["32", "86.00", _, "null"]
+    shares = report_on(b).json_at("categories")
+    expect shares
+      == `[{"category":"adult_male","count":2,"mean_kg":176.00},`
+        + `{"category":"adult_female","count":0,"mean_kg":null},`
+        + `{"category":"child","count":0,"mean_kg":null},`
+        + `{"category":"carry_on_bag","count":0,"mean_kg":null}]`
+
+    live = anonymous().stream("/events")
+    expect live.next(2s).contains("changed")
+    scenarios.wait(1h)
+    _ = live.read_for(1s)
+    reply = withdraw_as(lead("bo"), b, " Scale set to pounds ")
+    expect effect_of(reply) == (2, 0, 0) and live.next(2s).contains("changed")
+    expect reply.text_at("upload.withdrawn.by") == "bo" and reply.int_at("upload.counted") == 2
+    expect reply.text_at("upload.withdrawn.at").starts_with("2027-03-01T10:00")
+    expect reply.text_at("upload.withdrawn.reason") == "Scale set to pounds"
+
+    for _ in 0..2 {
+      expect men_figures() == ["30", "80.00", "0", "80"]
+      expect anonymous().get("/categories.csv").body.lines()[1] == "adult_male,30,80.00,30,0,80"
+      expect row_on("/", "Adult male").contains(">80 kg<")
+      expect anonymous().get("/uploads").json_at("uploads.0") == reply.json_at("upload")
+      expect report_on(b).json_at("upload") == reply.json_at("upload")
+      expect report_on(b).json_at("categories") == shares
+      expect report_on(a).json_at("upload.withdrawn") == "null"
+      kill()
+      start([])
+    }
+  })
+}
+
+test "a weighing that another upload repeats is kept, until that one is withdrawn too" {
+  with_server(() => {
+    (a, b) = (upload_id(log_of("G1", 1, 30, "80.0")), upload_id(log_of("G1", 21, 40, "80.0")))
+    expect tally_now(b) == (10, 10, 0)
+    expect withdraw(a) == (20, 10, 0)
+    expect tally_now(b) == (20, 0, 0) and report_on(b).int_at("categories.0.count") == 20
+    expect men_figures() == ["20", "80.00", "10", "null"]
+    expect withdraw(b) == (20, 0, 0)
+    expect men_figures() == ["0", "null", "30", "null"]
+    expect tally_now(a) == (30, 0, 0)
+  })
+}
+
+test "a withdrawal can have a rejected line counted, and a repeat rejected" {
+  with_server(() => {
+    [a, b, c] =
+      ["176.0", "80.0", "176.0"].map(mass => upload_id("G1,1,M,{mass}\n")) else panic("three")
+    expect tally_now(b) == (0, 0, 1) and tally_now(c) == (0, 1, 0)
+    expect withdraw(a) == (1, 0, 1)
+    expect men_figures() == ["1", "80.00", "29", "null"]
+    expect tally_now(b) == (1, 0, 0) and report_on(b).int_at("rejections.size") == 0
+    expect tally_now(c) == (0, 0, 1)
+    expect ["size", "0.line", "0.text", "0.reason"].map(
+      key => report_on(c).text_at("rejections.{key}")
+    ) == ["1", "2", "G1,1,M,176.0", "number_taken"]
+  })
+}
+
+test "after a counter is reset, the clashing upload is withdrawn and its log sent under a new name" {
+  with_server(() => {
+    (a, b) = (upload_id(log_of("G1", 1, 100, "80.0")), upload_id(log_of("G1", 1, 150, "90.0")))
+    expect tally_now(b) == (50, 0, 100)
+    expect report_on(b)
+      .text_at("rejections.0.explanation")
+      .contains("withdraw this upload, even if it counted nothing")
+    expect withdraw(b) == (50, 0, 0)
+    expect tally_of(upload(log_of("G1B", 1, 150, "90.0"))) == (150, 0, 0)
+    expect men_figures() == ["250", "86.00", "0", "86"]
+    expect withdraw(a) == (100, 0, 0)
+    expect men_figures() == ["150", "90.00", "0", "90"]
+    expect tally_now(b) == (50, 0, 100) and report_on(b).int_at("rejections.size") == 100
+  })
+}
+
+test "a withdrawn log that's sent again makes a new upload" {
+  with_server(() => {
+    log = header + log_of("G1", 1, 30, "80.0")
+    a = upload_file(lead("ann"), log, season: "summer").text_at("id")
+    expect withdraw(a) == (30, 0, 0)
+    expect tally_of(upload_file(lead("ann"), log, season: "winter")) == (30, 0, 0)
+    expect men_counted() == 30 and report_on(a).text_at("upload.withdrawn.by") == "ann"
+  })
+}
+
+test "a withdrawal needs a lead, a reason and a standing upload, and a refusal changes nothing" {
+  with_server(() => {
+    (ann, a) = (lead("ann"), upload_id(men(1, 2)))
+    standing = report_on(a).body
+    for client in [anonymous(), lead("eve")] { expect withdraw_as(client, a).status() == 401 }
+    for body in ["", "\{}", `{"reason":null}`, `{"reason":7}`] {
+      expect ann.post("/uploads/{a}/withdrawal", body).status() == 400
+    }
+
+    for reason in ["", "   ", "\t\n\u{a0}", "x".repeat(501), "é".repeat(501)] {
+      expect withdraw_as(ann, a, reason).status() == 400
+    }
+
+    expect withdraw_as(ann, "nothing").status() == 404
+    expect report_on(a).body == standing and men_counted() == 2
+
+    reason = each("x", "é".repeat(500))
+    expect withdraw_as(ann, a, " {reason} ").text_at("upload.withdrawn.reason") == reason
+    withdrawn = report_on(a).body
+    scenarios.wait(1h)
+    again = withdraw_as(lead("bo"), a)
+    expect again.status() == 409 and again.text_at("error") == "already_withdrawn"
+    expect report_on(a).body == withdrawn
   })
 }

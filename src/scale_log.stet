@@ -18,6 +18,11 @@ pub type Scale = Text where 1 <= it.size <= 64
 pub data Reading { scale: Scale, number: Int, category: Category, mass: Tenths }
   where category.is_plausible(mass)
 
+const number_taken_explanation =
+  "This scale and number were already counted, with another category or mass. If the scale's "
+    + "counter was reset, withdraw this upload, even if it counted nothing, before sending its log "
+    + "under a new scale name."
+
 pub table Reason   | explanation: Str {
   malformed_line   | "The line isn't CSV with one cell for each column."
   bad_scale        | "The scale's name isn't 1 to 64 printable ASCII characters."
@@ -26,7 +31,7 @@ pub table Reason   | explanation: Str {
   bad_mass         | "The mass isn't in kilograms with one decimal, as in 82.0."
   too_light        | "The mass is below the category's plausible range."
   too_heavy        | "The mass is above the category's plausible range."
-  number_taken     | "This scale and number were already counted, with another category or mass."
+  number_taken     | number_taken_explanation
   cut_short        | "The log may have been cut short here. If it's whole, end it with a line break."
 }
 

@@ -1,13 +1,15 @@
-// The routes that take a scale's log, and say what became of its readings.
+// The routes that take a scale's log, say what became of its readings, and withdraw it.
 import error
 import json { Json }
 import multipart
+import unicode
 import server/http { Anyone, Created, Reply, Request, Response, SignedIn }
 import server/verbs { Verbs }
 import ./counting
 import ./sample { SampleFull }
 import ./scale_log { Line, Reason }
-import ./state { database, RouteType, Season, Share, Source, State, Station, Upload }
+import ./state { database, RouteType, Season, Share, Source, State, Station, Upload, Why }
+import ./withdrawal { Effect, Refusal }
 
 const max_log_bytes = 4 << 20
 const max_form_bytes = max_log_bytes + 65_536  // with room for the fields and each part's headers
@@ -21,9 +23,15 @@ pub fn add_routes(edit router: http.Router<Text>) {
   router.with(http.Options { max_body: max_form_bytes, cpu: 2s }, group => {
     group.write("POST /uploads", add)
   })
+
+  router.with(http.Options { cpu: 2s }, group => {
+    group.write("POST /uploads/:id/withdrawal", withdraw)
+  })
 }
 
-pub data Summary is Json {
+pub data Withdrawn { by: Text, at: Moment, reason: Text }
+
+pub data Summary {
   id: Text,
   file_name: Text,
   uploaded_by: Text,
@@ -34,7 +42,10 @@ pub data Summary is Json {
   counted: Int,
   repeated: Int,
   rejected: Int,
+  withdrawn: Withdrawn?,
 }
+
+pub Summary is Json { writes_null = true }
 
 fn summary_of(id: Str, upload: Upload) -> Summary {
   Upload { source, file_name, tally, .. } = upload
@@ -49,6 +60,7 @@ fn summary_of(id: Str, upload: Upload) -> Summary {
     counted: tally.counted,
     repeated: tally.repeated,
     rejected: tally.rejected,
+    withdrawn: upload.withdrawal.map(it => Withdrawn { by: it.by, at: it.at, reason: it.reason }),
   }
 }
 
@@ -142,15 +154,17 @@ fn add(lead: SignedIn<Text>, request: Request, form: multipart.Form) -> Response
 
   database.write(request, lead, (state, tx) => {
     id = tx.new_id()
-    tally = counting.count_lines(edit state, id, lines) catch SampleFull(_) {
-      fail error.conflict("a category has as many weighings as it can hold", code: "survey_full")
-    }
+    tally = counting.count_lines(edit state, id, lines) catch SampleFull(_) { fail survey_full() }
 
     source = Source { lead: tx.user_id, at: tx.now, station, season, route_type }
     upload = Upload { source, file_name, tally }
     state.uploads.insert(id, upload)
     Created(summary_of(id, upload)).respond()
   })
+}
+
+fn survey_full() -> error.Error {
+  error.conflict("a category has as many weighings as it can hold", code: "survey_full")
 }
 
 // A field that's left out is as wrong as a blank one, and gets the same message.
@@ -178,4 +192,27 @@ fn lines_of(log: [u8]) -> List<Line> {
       )
     }
   }
+}
+
+data NewWithdrawal is Json { reason: Text }
+data Receipt is Json { upload: Summary, removed: Int, kept: Int, added: Int }
+
+fn withdraw(lead: SignedIn<Text>, request: Request, id: Str, body: NewWithdrawal) -> Response {
+  reason = Why.of(unicode.trim(body.reason))
+    else fail error.bad_request("reason must have 1 to 500 characters")
+
+  database.write(request, lead, (state, tx) => {
+    effect = withdrawal.withdraw(edit state, id, tx.user_id, tx.now, reason) catch problem {
+      fail match problem {
+        Refusal(:unknown_upload) => error.not_found()
+        Refusal(:already_withdrawn) =>
+          error.conflict("this upload was already withdrawn", code: "already_withdrawn")
+        SampleFull(_) => survey_full()
+      }
+    }
+
+    Effect { removed, kept, added } = effect
+    upload = state.uploads.get(id) else panic("an upload is never removed")
+    http.json_of(200, Receipt { upload: summary_of(id, upload), removed, kept, added })
+  })
 }
