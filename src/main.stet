@@ -31,9 +31,12 @@ fn main() {
   leads = config.tokens_from_env("LEAD_TOKENS")
   http_config = http.Config { max_body: 65_536 }
 
+  // A withdrawal can't be split, and may list lines as rejected under any number of uploads.
+  store_options = saved_state.Options { max_change_bytes: system.no_limit }
+
   // Check the settings first, since opening the data may upgrade it, and that can't be undone.
   http_config.validate(host)
-  with saved_state.Store = database.open() {
+  with saved_state.Store = database.open(store_options) {
     cores.each(config.core_count(port), _ => {
       http.serve(
         host,

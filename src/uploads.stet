@@ -2,6 +2,7 @@
 import error
 import json { Json }
 import multipart
+import system
 import unicode
 import server/http { Anyone, Created, Reply, Request, Response, SignedIn }
 import server/verbs { Verbs }
@@ -24,7 +25,8 @@ pub fn add_routes(edit router: http.Router<Text>) {
     group.write("POST /uploads", add)
   })
 
-  router.with(http.Options { cpu: 2s }, group => {
+  // A withdrawal is one change, and has work to do for every upload that has the same numbers.
+  router.with(http.Options { cpu: 60s, memory: system.no_limit }, group => {
     group.write("POST /uploads/:id/withdrawal", withdraw)
   })
 }

@@ -1,6 +1,6 @@
 #!/usr/bin/env python3
 """Sends the largest logs that are allowed to the built server, kills it, and checks what it kept
-against Python's own statistics."""
+against Python's own statistics. Then it withdraws the largest uploads from a large survey."""
 import json
 import math
 import os
@@ -60,6 +60,23 @@ def upload(log):
     return reply["counted"], reply["repeated"], reply["rejected"]
 
 
+def newest_id():
+    return json.loads(get("/uploads"))["uploads"][0]["id"]
+
+
+def withdraw(upload_id):
+    """Returns how many weighings were removed, kept and added, and the seconds that it took."""
+    headers = {"authorization": f"Bearer {TOKEN}", "content-type": "application/json"}
+    path = f"/uploads/{upload_id}/withdrawal"
+    request = urllib.request.Request(URL + path, b'{"reason": "Faulty scale"}', headers)
+    began = time.monotonic()
+    with urllib.request.urlopen(request, timeout=90) as response:
+        reply = json.load(response)
+    seconds = time.monotonic() - began
+    print(f"a withdrawal took {seconds:.2f} s")
+    return (reply["removed"], reply["kept"], reply["added"]), seconds
+
+
 def draw_log(scale, masses, rng):
     lines = [HEADER]
     for number in range(MAX_READINGS):
@@ -71,7 +88,7 @@ def draw_log(scale, masses, rng):
     return "".join(lines)
 
 
-def check_figures(masses):
+def check_figures(masses, is_bag_published):
     published = []
     for figures in json.loads(get("/categories"))["categories"]:
         sample = masses[figures["category"]]
@@ -82,17 +99,40 @@ def check_figures(masses):
         assert figures["still_needed"] == max(required - len(sample), 0), figures
         assert figures["standard_mass_kg"] == (math.ceil(mean / 10) if is_enough else None), figures
         published.append(is_enough)
-    assert published == [True, True, True, False]
+    assert published == [True, True, True, is_bag_published]
 
 
-def count_listed_rejections():
-    upload_id = json.loads(get("/uploads"))["uploads"][0]["id"]
+def count_listed_rejections(upload_id):
     count, cursor = 0, ""
     while cursor is not None:
         assert "Rejected lines" in get(f"/reports/{upload_id}?from={cursor}")
         report = json.loads(get(f"/uploads/{upload_id}?from={cursor}"))
         count, cursor = count + len(report["rejections"]), report["next"]
     return count
+
+
+def check_withdrawals(masses, rng):
+    """Brings the survey to 500,000 weighings, and adds those that stay counted to `masses`."""
+    while sum(map(len, masses.values())) < 500_000 - MAX_READINGS:
+        scale = f"H{sum(map(len, masses.values()))}"
+        assert upload(draw_log(scale, masses, rng)) == (MAX_READINGS, 0, 0)
+
+    def log_of(mass):
+        return HEADER + "".join(f"{'P' * 64},{n},M,{mass},{PADDING}\n" for n in range(MAX_READINGS))
+
+    assert upload(log_of("176.0")) == (MAX_READINGS, 0, 0)
+    in_pounds = newest_id()
+    assert upload(log_of("80.0")) == (0, 0, MAX_READINGS)
+    corrected = newest_id()
+    effect, seconds = withdraw(in_pounds)
+    assert effect == (MAX_READINGS, 0, MAX_READINGS) and seconds < 5, (effect, seconds)
+
+    # All these repeats become rejected lines at once, which is more than a change may usually write.
+    assert upload(log_of("90.0")) == (0, 0, MAX_READINGS)
+    for _ in range(17):
+        assert upload(log_of("80.0")) == (0, MAX_READINGS, 0)
+    assert withdraw(corrected)[0] == (MAX_READINGS, 0, MAX_READINGS)
+    masses["adult_male"] += [900] * MAX_READINGS
 
 
 def main():
@@ -115,9 +155,16 @@ def main():
         server.kill()
         server.wait()
         server = start()
-        check_figures(masses)
-        assert count_listed_rejections() == MAX_READINGS
+        check_figures(masses, is_bag_published=False)
+        assert count_listed_rejections(newest_id()) == MAX_READINGS
         assert "Refused" in get("/") and len(get("/categories.csv").splitlines()) == 5
+
+        check_withdrawals(masses, rng)
+        server.kill()
+        server.wait()
+        server = start()
+        check_figures(masses, is_bag_published=True)
+        assert count_listed_rejections(newest_id()) == MAX_READINGS
 
         server.terminate()
         assert server.wait(30) == 0
