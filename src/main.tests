@@ -6,8 +6,9 @@ import server/scenarios { Reply, TestClient, anonymous, as_user, kill, power_los
 
 with scenarios
 
-fn with_server(scene: fn()) {
-  scenarios.run(main, settings: ["LEAD_TOKENS=ann:{token_of("ann")},bo:{token_of("bo")}"], scene)
+fn with_server(files: [(Str, [u8])] = [], scene: fn()) {
+  leads = "LEAD_TOKENS=ann:{token_of("ann")},bo:{token_of("bo")}"
+  scenarios.run(main, settings: [leads], files: files, scene)
 }
 
 fn token_of(name: Str) -> Text { "a-long-token-for-{name}" }
@@ -682,5 +683,39 @@ test "a withdrawal needs a lead, a reason and a standing upload, and a refusal c
     again = withdraw_as(lead("bo"), a)
     expect again.status() == 409 and again.text_at("error") == "already_withdrawn"
     expect report_on(a).body == withdrawn
+  })
+}
+
+// The program wrote these before it had withdrawals. They hold three uploads of men on scale G1:
+// readings 1 to 30 at 80.0, then 21 to 40 at 80.0, and then reading 1 at 90.0.
+const older_data = embed "../test/older/"
+
+test "an older upload can be withdrawn, and its repeats and rejected lines aren't judged again" {
+  with_server(older_data, () => {
+    listed = anonymous().get("/uploads")
+    (a, b, c) = (
+      listed.text_at("uploads.2.id"),
+      listed.text_at("uploads.1.id"),
+      listed.text_at("uploads.0.id"),
+    )
+    expect men_figures() == ["40", "80.00", "0", "80"]
+    expect report_on(b).json_at("categories.0")
+      == `{"category":"adult_male","count":10,"mean_kg":80.00}`
+    clashing = report_on(c).body
+
+    expect withdraw(a) == (30, 0, 0)
+    expect tally_now(b) == (10, 10, 0) and men_counted() == 10
+    expect tally_now(c) == (0, 0, 1) and report_on(c).body == clashing
+
+    again = upload_id(log_of("G1", 21, 40, "80.0"))
+    expect tally_now(again) == (10, 10, 0) and men_counted() == 20
+
+    // The new upload's repeats were kept, so they take the place of the older one's weighings.
+    expect withdraw(b) == (0, 10, 0)
+    kill()
+    start([])
+    expect tally_now(again) == (20, 0, 0) and men_counted() == 20
+    expect report_on(a).json_at("categories.0")
+      == `{"category":"adult_male","count":30,"mean_kg":80.00}`
   })
 }

@@ -1,0 +1,2 @@
+
+360334811 5079 7 2 2246
