@@ -455,8 +455,8 @@ test "the dashboard's form has the fields and choices that an upload takes" {
 type Few = Int where 0 <= it <= 3
 data Run { block: Few, is_bag: Bool, mass: Few }
 type Runs = List<Run> where it.size <= 4
-type Action = send(Runs) | lose_power
-type Actions = List<Action> where it.size <= 5
+type Action = send(Runs) | withdraw(Few) | lose_power
+type Actions = List<Action> where it.size <= 7
 
 // The last mass of each kind is just outside its plausible range.
 fn Run.tenths(self) -> Int {
@@ -498,28 +498,46 @@ fn expect_figures(firsts: [Run]) {
   }
 }
 
-test "every route agrees with a plain list of first readings" (actions: Actions) {
+// Adds a log's first readings to the list, and returns the tally that it should get.
+fn add_firsts(edit firsts: List<Run>, runs: [Run]) -> (Int, Int, Int) {
+  var counted = 0, repeated = 0, rejected = 0
+  for run in runs {
+    if firsts.has(run) {
+      repeated += 15
+    } else if run.mass == 3 or firsts.any(first => first.block == run.block) {
+      rejected += 15
+    } else {
+      firsts.push(run)
+      counted += 15
+    }
+  }
+
+  (counted, repeated, rejected)
+}
+
+test "every route agrees with a plain list of the standing logs' first readings" (
+  actions: Actions,
+) {
   with_server(() => {
-    var firsts = List<Run>()
+    var standing = List<(Text, Runs)>(), withdrawn = List<(Text, Reply)>(), firsts = List<Run>()
     for action in actions {
       match action {
         :send(runs) => {
-          var counted = 0, repeated = 0, rejected = 0
-          for run in runs {
-            if firsts.has(run) {
-              repeated += 15
-            } else if run.mass == 3 or firsts.any(first => first.block == run.block) {
-              rejected += 15
-            } else {
-              firsts.push(run)
-              counted += 15
-            }
-          }
-
           reply = upload(runs.map(run => run.readings()).join(""))
-          expect tally_of(reply) == (counted, repeated, rejected)
-          report = anonymous().get("/uploads/{reply.text_at("id")}")
-          expect report.int_at("rejections.size") == rejected
+          expect tally_of(reply) == add_firsts(edit firsts, runs)
+          standing.push((reply.text_at("id"), runs))
+        }
+        :withdraw(pick) => {
+          if standing.is_empty() { continue }
+          (id, _) = standing.remove(pick % standing.size)
+          withdrawn.push((id, report_on(id)))
+          earlier = replace(edit firsts, [])
+          for (_, runs) in standing { _ = add_firsts(edit firsts, runs) }
+
+          removed = 15 * earlier.count(run => not firsts.has(run))
+          added = 15 * firsts.count(run => not earlier.has(run))
+          kept = tally_now(id).0 - removed
+          expect withdraw(id) == (removed, kept, added)
         }
         :lose_power => {
           power_loss()
@@ -528,6 +546,21 @@ test "every route agrees with a plain list of first readings" (actions: Actions)
       }
 
       expect_figures(firsts)
+    }
+
+    var replayed = List<Run>()
+    for (id, runs) in standing {
+      tally = add_firsts(edit replayed, runs)
+      expect tally_now(id) == tally and report_on(id).int_at("rejections.size") == tally.2
+    }
+
+    for (id, before) in withdrawn {
+      now = report_on(id)
+      for key in [
+        "upload.counted", "upload.repeated", "upload.rejected", "categories", "rejections",
+      ] {
+        expect now.json_at(key) == before.json_at(key)
+      }
     }
   })
 }
@@ -683,6 +716,44 @@ test "a withdrawal needs a lead, a reason and a standing upload, and a refusal c
     again = withdraw_as(lead("bo"), a)
     expect again.status() == 409 and again.text_at("error") == "already_withdrawn"
     expect report_on(a).body == withdrawn
+  })
+}
+
+test "when leads withdraw and upload at once, each upload is withdrawn once and the rest stand" {
+  with_server(() => {
+    (a, b) = (upload_id(men(1, 4)), upload_id(men(3, 6)))
+    replies = simulate(only: [], () => tasks.map_index(4, i => match i {
+      0 => withdraw_as(lead("ann"), a)
+      1 => withdraw_as(lead("bo"), a)
+      2 => withdraw_as(lead("bo"), b)
+      else => upload(men(2, 3) + men(6, 7))
+    }))
+
+    statuses = replies.map(reply => reply.status())
+    expect statuses == [200, 409, 200, 201] or statuses == [409, 200, 200, 201]
+    expect report_on(a).text_at("upload.withdrawn.by")
+      == if statuses[0] == 200 { "ann" } else { "bo" }
+    expect men_counted() == 4 and tally_now(replies[3].text_at("id")) == (4, 0, 0)
+  })
+}
+
+test "whatever fails, a withdrawal is saved whole or not at all" {
+  with_server(() => {
+    a = upload_id(log_of("G1", 1, 2, "176.0"))
+    (b, c) = (upload_id("G1,1,M,80.0\n"), upload_id("G1,1,M,176.0\n"))
+    reply = simulate(() => withdraw_as(lead("ann"), a))
+    power_loss()
+    start([])
+
+    seen = (men_figures()[1], tally_now(b), tally_now(c), report_on(c).int_at("rejections.size"))
+    if report_on(a).json_at("upload.withdrawn") == "null" {
+      expect seen == ("176.00", (0, 0, 1), (0, 1, 0), 0) and reply.end is not :status(200)
+      expect withdraw(a) == (2, 0, 1)
+    } else {
+      expect seen == ("80.00", (1, 0, 0), (0, 0, 1), 1)
+    }
+
+    expect men_counted() == 1 and tally_now(a) == (2, 0, 0)
   })
 }
 
