@@ -8,7 +8,7 @@ import server/verbs { Verbs }
 import ./results { Figures }
 import ./sample { MeanKg }
 import ./state { database, RouteType, Season, Share }
-import ./uploads { Listing, RejectedLine, Report, Summary, Wanted }
+import ./uploads { Listing, RejectedLine, Report, Summary, Wanted, Withdrawn }
 
 const style: Html = embed "style.html"
 const script: Literal = embed "dashboard.js"
@@ -153,8 +153,9 @@ fn upload_row(upload: Summary) -> Html {
     "<a class='refused' href='/reports/{upload.id}'>{upload.rejected.with_commas()} rejected</a>"
   }
 
+  mark: Html = if upload.withdrawn is some(withdrawn) { withdrawn_mark(withdrawn) } else { "" }
   """
-    <tr><td><code>{upload.file_name}</code> <a href="/reports/{upload.id}">Details</a></td>
+    <tr><td><code>{upload.file_name}</code> <a href="/reports/{upload.id}">Details</a>{mark}</td>
     <td>{time.date(upload.uploaded_at)} by {upload.uploaded_by}</td>
     <td>{upload.station}</td><td>{upload.season.name}</td><td>{upload.route_type.name}</td>
     <td class="number">{upload.counted.with_commas()}</td>
@@ -162,7 +163,20 @@ fn upload_row(upload: Summary) -> Html {
     """
 }
 
+fn withdrawn_mark(withdrawn: Withdrawn) -> Html {
+  Withdrawn { by, at, reason } = withdrawn
+  clock = time.time_of_day(at)
+  when = "{time.date(at)} at {clock.hour.zero_pad(2)}:{clock.minute.zero_pad(2)} UTC"
+  "<p class='withdrawn'><strong>Withdrawn</strong> by {by} on {when}: {reason}</p>"
+}
+
 fn report_section(report: Report) -> Html {
+  caveat: Html = if report.upload.withdrawn is none {
+    ""
+  } else {
+    "<p class='refused'>This upload no longer counts. It's shown as it was just before it was withdrawn.</p>"
+  }
+
   more: Html = if report.next is some(next) {
     "<p><a href='/reports/{report.upload.id}?from={next}'>More rejected lines</a></p>"
   } else {
@@ -172,6 +186,7 @@ fn report_section(report: Report) -> Html {
   """
     <p><a href="/">Back to the dashboard</a></p>
     {uploads_table([report.upload])}
+    {caveat}
     <h2>Counted under this upload</h2>
     <table>
     <tr><th>Category</th><th class="number">Weighings</th><th class="number">Mean</th></tr>

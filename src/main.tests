@@ -719,6 +719,24 @@ test "a withdrawal needs a lead, a reason and a standing upload, and a refusal c
   })
 }
 
+test "both pages mark a withdrawn upload with who, when and why, as text" {
+  with_server(() => {
+    (a, b) = (upload_id(men(1, 1)), upload_id("G2,1,M,176.0\nG2,2,M,800.0\n"))
+    scenarios.wait(25h)
+    _ = withdraw_as(lead("bo"), b, "<img src=x> pounds")
+    for path in ["/", "/reports/{b}"] {
+      expect row_on(path, b)
+        .contains("Withdrawn</strong> by bo on 2027-03-02 at 10:00 UTC: &lt;img src=x&gt; pounds")
+    }
+
+    page = anonymous().get("/reports/{b}")
+    expect page.contains("no longer counts") and page.contains("G2,2,M,800.0")
+    expect row_on("/reports/{b}", "Adult male").contains(">176.00 kg<")
+    expect not row_on("/", a).contains("Withdrawn")
+    expect not anonymous().get("/reports/{a}").contains("no longer counts")
+  })
+}
+
 test "when leads withdraw and upload at once, each upload is withdrawn once and the rest stand" {
   with_server(() => {
     (a, b) = (upload_id(men(1, 4)), upload_id(men(3, 6)))

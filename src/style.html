@@ -10,5 +10,6 @@
   code { overflow-wrap: anywhere; }
   .number { text-align: right; }
   .published { color: light-dark(#166534, #86efac); font-weight: 600; }
-  .refused { color: light-dark(#9a3412, #fdba74); }
+  .refused, .withdrawn { color: light-dark(#9a3412, #fdba74); }
+  .withdrawn { max-width: 20rem; margin: 0; overflow-wrap: anywhere; }
 </style>
