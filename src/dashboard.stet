@@ -10,16 +10,16 @@ import ./sample { MeanKg }
 import ./state { database, RouteType, Season, Share }
 import ./uploads { Listing, RejectedLine, Report, Summary, Wanted, Withdrawn }
 
+const javascript: Literal = "text/javascript; charset=utf-8"
 const style: Html = embed "style.html"
-const script: Literal = embed "dashboard.js"
+const dashboard_script: Literal = embed "dashboard.js"
+const report_script: Literal = embed "report.js"
 
 pub fn add_routes(edit router: http.Router<Text>) {
   router.read("GET /", show_dashboard)
   router.read("GET /reports/:id", show_report)
-  router.read(
-    "GET /dashboard.js",
-    (_: Anyone) => http.asset("text/javascript; charset=utf-8", script),
-  )
+  router.read("GET /dashboard.js", (_: Anyone) => http.asset(javascript, dashboard_script))
+  router.read("GET /report.js", (_: Anyone) => http.asset(javascript, report_script))
   router.stream("GET /events", watch)
 }
 
@@ -50,7 +50,14 @@ fn show_dashboard(_: Anyone, request: Request, wanted: Wanted) -> Response {
 
 fn show_report(_: Anyone, request: Request, id: Str, wanted: Wanted) -> Response {
   report = database.read(request, state => uploads.report(state, id, wanted.from))
-  respond("Report on {report.upload.file_name}", report_section(report))
+  respond(
+    "Report on {report.upload.file_name}",
+    """
+      <p><a href="/">Back to the dashboard</a></p>
+      <p id="outcome" role="status"></p>
+      <div id="report">{report_section(report)}</div>
+      """,
+  )
 }
 
 fn respond(title: Str, body: Html) -> Response {
@@ -171,8 +178,8 @@ fn withdrawn_mark(withdrawn: Withdrawn) -> Html {
 }
 
 fn report_section(report: Report) -> Html {
-  caveat: Html = if report.upload.withdrawn is none {
-    ""
+  form_or_caveat: Html = if report.upload.withdrawn is none {
+    withdrawal_form(report.upload.id)
   } else {
     "<p class='refused'>This upload no longer counts. It's shown as it was just before it was withdrawn.</p>"
   }
@@ -184,9 +191,8 @@ fn report_section(report: Report) -> Html {
   }
 
   """
-    <p><a href="/">Back to the dashboard</a></p>
     {uploads_table([report.upload])}
-    {caveat}
+    {form_or_caveat}
     <h2>Counted under this upload</h2>
     <table>
     <tr><th>Category</th><th class="number">Weighings</th><th class="number">Mean</th></tr>
@@ -198,6 +204,19 @@ fn report_section(report: Report) -> Html {
     {report.rejections.map(rejected => rejected_row(rejected))}
     </table>
     {more}
+    """
+}
+
+// The script sends this form, as JSON and with the token in a header.
+fn withdrawal_form(id: Str) -> Html {
+  """
+    <form id="withdraw" method="post" action="/uploads/{id}/withdrawal">
+    <label>Reason for withdrawing <input id="reason" size="40" required></label>
+    <label>Your token <input type="password" id="token" required></label>
+    <button>Withdraw this upload</button>
+    </form>
+    <noscript><p>Withdrawing needs JavaScript.</p></noscript>
+    <script type="module" src="/report.js"></script>
     """
 }
 

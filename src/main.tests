@@ -423,11 +423,12 @@ test "an open dashboard is told of each upload, and is otherwise left alone" {
   })
 }
 
-// test/dashboard.sh runs the script, but only where Node is installed.
-test "each element that the script looks up is on the dashboard, once" {
+// test/dashboard.sh runs the scripts, but only where Node is installed.
+test "each element that a script looks up is on its page, once" {
   with_server(() => {
-    page = anonymous().get("/").body
-    script = anonymous().get("/dashboard.js").body
+    paths = each(("/", "/dashboard.js"), ("/reports/{upload_id("")}", "/report.js"))
+    page = anonymous().get(paths.0).body
+    script = anonymous().get(paths.1).body
     lookups = script.split_text(`getElementById("`).list()
     expect lookups.size > 1 and lookups.size == script.count("getElementById") + 1
     for lookup in lookups[1..] { expect page.count(" id=\"{lookup.cut('"').0}\"") == 1 }
@@ -732,6 +733,7 @@ test "both pages mark a withdrawn upload with who, when and why, as text" {
     page = anonymous().get("/reports/{b}")
     expect page.contains("no longer counts") and page.contains("G2,2,M,800.0")
     expect row_on("/reports/{b}", "Adult male").contains(">176.00 kg<")
+    expect not page.contains("<form")
     expect not row_on("/", a).contains("Withdrawn")
     expect not anonymous().get("/reports/{a}").contains("no longer counts")
   })

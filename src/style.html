@@ -5,6 +5,7 @@
   table { width: 100%; border-collapse: collapse; font-variant-numeric: tabular-nums; }
   th, td { padding: 0.4rem 0.6rem; border-bottom: 1px solid #8884; text-align: left; }
   form { display: flex; flex-wrap: wrap; gap: 0.75rem; align-items: end; }
+  table + form { margin-top: 1rem; }
   label { display: grid; }
   input, select, button { font: inherit; }
   code { overflow-wrap: anywhere; }

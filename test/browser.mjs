@@ -1,5 +1,5 @@
-// A stand-in for a browser, with only what src/dashboard.js uses. It builds its elements from the
-// page that the server sends, so the script finds nothing that a real page wouldn't have.
+// A stand-in for a browser, with only what the pages' scripts use. It builds its elements from the
+// page that the server sends, so a script finds nothing that a real page wouldn't have.
 import assert from "node:assert/strict";
 import { setTimeout as sleep } from "node:timers/promises";
 import vm from "node:vm";
@@ -19,6 +19,10 @@ class Element {
 
   set textContent(text) {
     this.children = [{ textContent: text }];
+  }
+
+  getAttribute(name) {
+    return this.attributes[name] ?? null;
   }
 
   descendants() {
@@ -144,7 +148,7 @@ async function fetchFor(tab, path, options = {}) {
 export const isStream = response => response.headers.get("content-type") === "text/event-stream";
 
 // Loads a page and runs its script. A test may set the tab's `deliver`, to delay or replace the
-// responses that the script fetches.
+// responses that the script fetches, and its `confirm`, to answer the script's questions.
 export async function openTab(href) {
   const response = await fetch(href);
   checkPolicy(response, "script-src");
@@ -162,6 +166,7 @@ export async function openTab(href) {
   const globals = {
     document,
     location: { href },
+    confirm: question => tab.confirm(question),
     AbortController,
     TextDecoderStream,
     FormData: PageFormData,

@@ -62,6 +62,23 @@ async function submit(tab, log, changes = {}) {
   await sent;
 }
 
+// Follows the dashboard's link to the newest upload.
+function openNewestReport(dashboard) {
+  const { href } = withText(dashboard.document, "a", "Details").attributes;
+  return openTab(new URL(href, dashboard.href).href);
+}
+
+// Fills in the form on an upload's page and sends it, giving this answer if asked to confirm.
+async function withdraw(tab, reason, { confirms = true, as = ` ${token} ` } = {}) {
+  field(tab, "Reason").value = reason;
+  field(tab, "Your token").value = as;
+  tab.confirm = () => confirms;
+  const event = new Event("submit", { cancelable: true });
+  const sent = all(tab.document, "form")[0].listeners.submit(event);
+  assert.ok(event.defaultPrevented, "the browser would send the form too, without the token");
+  await sent;
+}
+
 const man = number => `G1,${number},M,80.0\n`;
 
 const scenes = {
@@ -231,6 +248,50 @@ const scenes = {
       const caughtUp = () => [menCounted(watcher), messages(watcher), watcher.streams.size];
       await becomes(caughtUp, [count, [], 1]);
     }
+  },
+
+  async "a withdrawal that's called off or refused changes nothing"(lead) {
+    const page = await openNewestReport(lead);
+    assert.equal(field(page, "Your token").attributes.name, undefined);
+    await withdraw(page, "Faulty", { confirms: false });
+    assert.deepEqual(messages(page), []);
+    await withdraw(page, "Faulty", { as: "a-long-token-for-eve" });
+    assert.deepEqual(messages(page), ["That isn't a survey lead's token."]);
+    await withdraw(page, "  ");
+    assert.deepEqual(messages(page), ["The withdrawal failed: reason must have 1 to 500 characters"]);
+    assert.doesNotMatch(await (await fetch(page.href)).text(), /Withdrawn/);
+  },
+
+  async "a withdrawal is put in words, and shows on its page and every dashboard"(lead, watcher) {
+    const count = menCounted(watcher);
+    const log = masses => header + masses.map((kg, at) => `G2,${at},M,${kg}.0\n`).join("");
+    await submit(lead, log([176, 176, 176, 80]));
+    await becomes(() => menCounted(lead), count + 4);
+    const page = await openNewestReport(lead);
+    await submit(lead, log([80, 80, 800, 80]));
+
+    // The button is clicked twice.
+    await Promise.all([withdraw(page, `Set to "lb"`), withdraw(page, "Again")]);
+    assert.deepEqual(messages(page), [
+      "Withdrawn. Of its weighings, 3 no longer count, and 1 still counts under another upload. " +
+        "2 weighings count now that didn't before.",
+    ]);
+    assert.equal(all(page.document, "form").length, 0);
+    await becomes(() => [menCounted(lead), menCounted(watcher)], [count + 3, count + 3]);
+    for (const tab of [page, watcher]) {
+      assert.match(withText(tab.document, "p", "Withdrawn by ann").textContent, /UTC: Set to .+lb/);
+    }
+  },
+
+  async "a withdrawal whose answer is lost shows when it's tried again"(lead) {
+    const page = await openNewestReport(lead);
+    page.deliver = () => Promise.reject(new TypeError("lost"));
+    await withdraw(page, "First try");
+    assert.deepEqual(messages(page), ["No answer came. It's safe to try again."]);
+    page.deliver = response => response;
+    await withdraw(page, "Second try");
+    assert.deepEqual(messages(page), ["This upload was already withdrawn."]);
+    assert.match(rowOf(page, "gate.csv").textContent, /Withdrawn by ann .*First try/);
   },
 };
 

@@ -1,9 +1,9 @@
 #!/bin/sh
-# Runs the dashboard's script against the built server. It needs Node 20 or later, which Debian
+# Runs the pages' scripts against the built server. It needs Node 20 or later, which Debian
 # calls nodejs. Set NODE if yours has another name.
 runtime=${NODE:-nodejs}
 if ! command -v "$runtime" > /dev/null; then
-  echo "$runtime isn't installed, so src/dashboard.js wasn't run" > "$SKIP_FILE"
+  echo "$runtime isn't installed, so the pages' scripts weren't run" > "$SKIP_FILE"
   exit 0
 fi
 
