@@ -2,7 +2,7 @@
 import ./category { Category }
 import ./sample
 import ./scale_log { Line, Reading }
-import ./state { Duplicate, Rejection, State, Tally, Weighing }
+import ./state { Duplicate, Rejection, samples_follow, State, Tally, Weighing }
 
 // Adds each line to its category's sample or lists it as rejected, unless it was counted before.
 // A rejected line doesn't use up its reading's number, so a corrected log can still be counted.
@@ -41,6 +41,14 @@ pub fn count_lines(edit state: State, upload_id: Str, lines: [Line]) -> Tally {
       and result.rejected == state.rejections.sum_change(old state.rejections, _ => 1)
   }
 
+  // The totals move by just the weighings that were added.
+  claim if succeeds { samples_follow(old state, state) }
+
+  // Each valid line that isn't a new weighing is kept, so that a withdrawal can judge it again.
+  claim if succeeds {
+    every line in lines { is_kept(state, upload_id, line) }
+  }
+
   // A log is only refused if a category has no room for it.
   claim if fails {
     any kind: Category { state.samples.row(kind.name)?.count == sample.max_count }
@@ -62,6 +70,8 @@ pub fn count_lines(edit state: State, upload_id: Str, lines: [Line]) -> Tally {
       (is_counted(state, done) or is_listed(state, upload_id, done)) and not is_new(state, done)
     }
 
+    invariant samples_follow(old state, state)
+    invariant every done in lines[..at] { is_kept(state, upload_id, done) }
     invariant weighings_come_from(old state, state, upload_id, lines[..at])
     invariant rejections_come_from(old state, state, upload_id, lines[..at])
     invariant tally.counted == state.weighings.sum_change(old state.weighings, _ => 1)
@@ -106,6 +116,13 @@ spec fn is_counted(state: State, line: Line) -> Bool {
 
 spec fn is_listed(state: State, upload_id: Str, line: Line) -> Bool {
   state.rejections.row((upload_id, line.number)) is some(rejection) and rejection.text == line.text
+}
+
+spec fn is_kept(state: State, upload_id: Str, line: Line) -> Bool {
+  :reading(reading) = line.content else return true
+  state.duplicates.row((upload_id, line.number)) == Duplicate { text: line.text, reading }
+    or (is_counted(state, line)
+      and state.weighings.row((reading.scale, reading.number))?.upload_id == upload_id)
 }
 
 // Whether it's a plausible reading whose scale has had nothing counted under that number.

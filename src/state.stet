@@ -35,12 +35,12 @@ pub data Upload { source: Source, file_name: Text, tally: Tally, withdrawal: Wit
 
 pub fn Upload.is_withdrawn(self) -> Bool { @withdrawal is not none }
 
-fn Upload.counted_now(self) -> Size {
+pub fn Upload.counted_now(self) -> Size {
   if @is_withdrawn() { 0 } else { @tally.counted }
 }
 
 // A standing upload may have its lines judged again, or be withdrawn as it is.
-fn Upload.may_become(self, later: Upload) -> Bool {
+pub fn Upload.may_become(self, later: Upload) -> Bool {
   not @is_withdrawn()
     and later.source == @source
     and later.file_name == @file_name
@@ -74,7 +74,7 @@ pub DuplicateIndexes is store.Indexes<(Text, Int), Duplicate> {
 }
 
 type Weighings = store.Table<(Text, Int), Weighing, store.InMemory, WeighingIndexes>
-type Duplicates = store.Table<(Text, Int), Duplicate, store.InMemory, DuplicateIndexes>
+pub type Duplicates = store.Table<(Text, Int), Duplicate, store.InMemory, DuplicateIndexes>
 
 pub data Rejection { text: Text, reason: Reason }
 
@@ -97,7 +97,7 @@ pub fn State.sample(self, category: Category) -> Sample {
   @samples.get(category.name) else Sample.empty()  // It has no row until its first weighing.
 }
 
-fn State.is_withdrawn(self, upload_id: Str) -> Bool {
+pub fn State.is_withdrawn(self, upload_id: Str) -> Bool {
   @uploads.get(upload_id)?.withdrawal is not none
 }
 
@@ -126,6 +126,33 @@ inline fn adds_up(
     before.samples,
     total,
   )
+}
+
+// The rule on tallies, for proofs. A withdrawal stops counting its upload's tally before it removes
+// the weighings, so a part of one may remove `removed` weighings with no change to a tally.
+pub spec fn tallies_follow(before: State, after: State, removed: Int) -> Bool {
+  after.weighings.sum_change(before.weighings, _ => 1) is some(weighings)
+    and after.rejections.sum_change(before.rejections, _ => 1) is some(rejections)
+    and after.uploads.sum_change(before.uploads, it => it.counted_now()) == weighings + removed
+    and after.uploads.sum_change(before.uploads, it => it.tally.rejected) == rejections
+}
+
+// The rule on samples, for proofs.
+pub spec fn samples_follow(before: State, after: State) -> Bool {
+  every name: Text {
+    (was, now) = (before.samples.row(name), after.samples.row(name))
+    count = after.weighings.sum_change(before.weighings, it => part_in(name, it, 1))
+    sum = after.weighings.sum_change(before.weighings, it => part_in(name, it, it.mass))
+    squares =
+      after.weighings.sum_change(before.weighings, it => part_in(name, it, it.mass * it.mass))
+    count == (now?.count else 0) - (was?.count else 0)
+      and sum == (now?.sum else 0) - (was?.sum else 0)
+      and squares == (now?.sum_of_squares else 0) - (was?.sum_of_squares else 0)
+  }
+}
+
+spec fn part_in(category_name: Str, weighing: Weighing, amount: Int) -> Int {
+  if weighing.category.name == category_name { amount } else { 0 }
 }
 
 pub State is saved_state.Stored {
@@ -173,16 +200,19 @@ pub State is saved_state.Stored {
     samples_match = adds_up(before, after, _ => 1, totals => totals.count)
       and adds_up(before, after, weighing => weighing.mass, totals => totals.sum)
       and adds_up(before, after, it => it.mass * it.mass, totals => totals.sum_of_squares)
-    kept_samples_match =
-      tx.keeps_rule("each category's sample adds up its own weighings", samples_match)
-    proved require kept_samples_match
+    tx.guard_rule("each category's sample adds up its own weighings", samples_match)
 
     tallies_match = uploads.total_change(before.uploads, upload => upload.counted_now())
         == weighings.total_change(before.weighings, _ => 1)
       and uploads.total_change(before.uploads, upload => upload.tally.rejected)
         == rejections.total_change(before.rejections, _ => 1)
-    kept_tallies_match = tx.keeps_rule("an upload's tally matches what was saved", tallies_match)
-    proved require kept_tallies_match
+    tx.guard_rule("an upload's tally matches what was saved", tallies_match)
+
+    // Those two are proved in a form that a withdrawal's loops can carry in their invariants.
+    if not tx.skips_proof {
+      proved require samples_follow(before, after)
+      proved require tallies_follow(before, after, 0)
+    }
 
     are_listed = uploads.all_changes(before.uploads, (id, _, upload) => {
       upload?.tally.rejected == rejections.count_under(id)

@@ -2,9 +2,17 @@
 //
 // Each scale and number is counted under the first standing line that has it. A withdrawal only
 // takes lines away, so it changes nothing but the numbers that were counted under that upload.
+part withdrawal_spec
+
+import ./category { Category }
 import ./counting
 import ./scale_log { Line }
-import ./state { Duplicate, State, Upload, Weighing, Why, Withdrawal }
+import ./state {
+  Duplicate, Duplicates, samples_follow, tallies_follow, State, Upload, Weighing, Why, Withdrawal,
+}
+
+type Key = (Text, Int)    // a scale and a number
+type Place = (Text, Int)  // an upload's id and a line's number
 
 pub type Refusal = unknown_upload | already_withdrawn
 
@@ -13,30 +21,185 @@ pub type Refusal = unknown_upload | already_withdrawn
 pub data Effect { removed: Size = 0, kept: Size = 0, added: Size = 0 }
 
 pub fn withdraw(edit state: State, id: Str, by: Str, at: Moment, reason: Why) -> Effect {
+  claim fails Refusal.unknown_upload == ((old state).uploads.row(id) is none)
+  claim fails Refusal.already_withdrawn == (old state).is_withdrawn(id)
+
+  // The upload is recorded as it was, with who withdrew it, when and why.
+  claim if succeeds {
+    (old state).uploads.row(id) is some(was)
+      and state.uploads.row(id) is some(now)
+      and was.may_become(now)
+      and now.withdrawal is some(record)
+      and record.by == by
+      and record.at == at
+      and record.reason == reason
+      and result.removed + result.kept == was.tally.counted
+  }
+
+  // Each of its numbers goes to the first line of another upload that has it, or else is free.
+  claim if succeeds {
+    every key: Key {
+      if (old state).weighings.row(key)?.upload_id == id {
+        is_handed_on(old state, state, id, key)
+      } else {
+        state.weighings.row(key) == (old state).weighings.row(key)
+      }
+    }
+  }
+
+  // The other uploads' lines with those numbers are judged again, and no other line is.
+  claim if succeeds {
+    every place: Place {
+      if place.0 != id
+          and (old state).duplicates.row(place) is some(duplicate)
+          and (old state).weighings.row(key_of(duplicate))?.upload_id == id {
+        is_judged(state, place, duplicate)
+      } else {
+        state.rejections.row(place) == (old state).rejections.row(place)
+      }
+    }
+  }
+
+  // The rest are what `State.rules` needs.
+  claim if succeeds {
+    every other: Text {
+      if other != id { is_only_rejudged(old state, state, other) }
+    }
+  }
+
+  claim if succeeds {
+    samples_follow(old state, state) and tallies_follow(old state, state, 0)
+  }
+
+  claim if succeeds {
+    state.withdrawal_count == (old state).withdrawal_count + 1
+      and state.uploads.sum_change(old state.uploads, it => Int(it.is_withdrawn())) == 1
+  }
+
   upload = state.uploads.get(id) else fail Refusal.unknown_upload
   if upload.is_withdrawn() { fail Refusal.already_withdrawn }
 
   withdrawal = Withdrawal { by, at, reason, shares: state.shares(id) }
   state.uploads.put(id, Upload { ..upload, withdrawal })
   state.withdrawal_count += 1
-  for place in state.duplicates.keys_in(:under(id)) { state.duplicates.remove(place) }
+  forget_duplicates(edit state.duplicates, id)
 
-  keys = state.weighings.all_by(it => it.share).under(id).keys()
+  keys = keys_counted_under(state, id)
   if keys.size != upload.tally.counted { panic("an upload's tally counts its weighings") }
+  hand_on_all(edit state, id, keys)
+}
 
-  var effect = Effect {}
-  for key in keys {
-    weighing = remove_weighing(edit state, key)
+fn keys_counted_under(state: State, id: Str) -> List<Key> {
+  claim every key: Key {
+    result.has(key) == (state.weighings.row(key)?.upload_id == id)
+  }
 
-    // These come in the order of their uploads and lines, so the earliest takes the number.
-    for place in state.duplicates.all_with_key(it => it.number, key).keys() {
-      judge_again(edit state, place)
+  claim every j in 0..result.size {
+    every i in 0..j { result[i] != result[j] }
+  }
+
+  var keys = List<Key>()
+  for kind in Category.all {
+    keys += state.weighings.all_with_key(it => it.share, (id, kind.name)).keys()
+  }
+
+  keys
+}
+
+fn forget_duplicates(edit duplicates: Duplicates, id: Str) {
+  claim every place: Place {
+    duplicates.row(place) == if place.0 == id { none } else { (old duplicates).row(place) }
+  }
+
+  places = duplicates.keys_in(:under(id))
+  for at, gone in places {
+    invariant every place: Place {
+      duplicates.row(place)
+        == if places[..at].has(place) { none } else { (old duplicates).row(place) }
     }
 
+    duplicates.remove(gone)
+  }
+}
+
+// Hands on the numbers that were counted under upload `id`, whose own duplicates are gone.
+fn hand_on_all(edit state: State, id: Str, keys: [Key]) -> Effect {
+  proved require every place: Place {
+    if place.0 == id { state.duplicates.row(place) is none }
+  }
+
+  proved require every j in 0..keys.size {
+    every i in 0..j { keys[i] != keys[j] }
+  }
+
+  claim if succeeds {
+    has_handed_on(old state, state, id, keys) and keeps_books(old state, state, keys.size)
+  }
+
+  claim if succeeds { result.removed + result.kept == keys.size }
+
+  var effect = Effect {}
+  for at, key in keys {
+    invariant has_handed_on(old state, state, id, keys[..at])
+    invariant keeps_books(old state, state, at)
+    invariant effect.removed + effect.kept == at
+
+    weighing = hand_on(edit state, id, key)
     effect.note(weighing, state.weighings.get(key))
   }
 
   effect
+}
+
+// Removes a weighing, which it returns, and judges again each line that has its scale and number.
+fn hand_on(edit state: State, id: Str, key: Key) -> Weighing {
+  proved require every place: Place {
+    if place.0 == id { state.duplicates.row(place) is none }
+  }
+
+  claim if succeeds { (old state).weighings.row(key) == result }
+  claim if succeeds { has_handed_on(old state, state, id, [key]) }
+  claim if succeeds { keeps_books(old state, state, 1) }
+
+  weighing = remove_weighing(edit state, key)
+  places = places_with(state, key)
+  for at, place in places {
+    invariant keeps_books(old state, state, 1)
+    invariant every other: Key {
+      if other != key {
+        state.weighings.row(other) == (old state).weighings.row(other)
+      }
+    }
+
+    invariant if at == 0 {
+      state.weighings.row(key) is none
+    } else {
+      is_counted_from(old state, state, key, places[0])
+    }
+
+    invariant every each_place: Place {
+      if places[..at].has(each_place) {
+        (old state).duplicates.row(each_place) is some(duplicate)
+          and is_judged(state, each_place, duplicate)
+      } else {
+        is_untouched(old state, state, each_place)
+      }
+    }
+
+    judge_again(edit state, place)
+  }
+
+  weighing
+}
+
+// The duplicates that have this scale and number, in the order of their uploads and lines.
+fn places_with(state: State, key: Key) -> List<Place> {
+  claim every place: Place { result.has(place) == has_duplicate(state, place, key) }
+  claim every j in 0..result.size {
+    every i in 0..j { result[i] < result[j] }
+  }
+
+  state.duplicates.all_with_key(it => it.number, key).keys()
 }
 
 fn Effect.note(edit self, weighing: Weighing, successor: Weighing?) {
@@ -48,7 +211,7 @@ fn Effect.note(edit self, weighing: Weighing, successor: Weighing?) {
   }
 }
 
-fn remove_weighing(edit state: State, key: (Text, Int)) -> Weighing {
+fn remove_weighing(edit state: State, key: Key) -> Weighing {
   weighing = state.weighings.get(key) else panic("the key came from this table")
   state.samples.put(weighing.category.name, state.sample(weighing.category).without(weighing.mass))
   state.weighings.remove(key)
@@ -56,7 +219,26 @@ fn remove_weighing(edit state: State, key: (Text, Int)) -> Weighing {
 }
 
 // Takes back what was said of a duplicate, and judges it as if it had just been uploaded.
-fn judge_again(edit state: State, place: (Text, Int)) {
+fn judge_again(edit state: State, place: Place) {
+  claim if succeeds { keeps_books(old state, state, 0) }
+  claim if succeeds {
+    (old state).duplicates.row(place) is some(duplicate)
+      and is_judged(state, place, duplicate)
+      and every key: Key {
+        if key == key_of(duplicate) and (old state).weighings.row(key) is none {
+          is_counted_from(old state, state, key, place)
+        } else {
+          state.weighings.row(key) == (old state).weighings.row(key)
+        }
+      }
+  }
+
+  claim if succeeds {
+    every other: Place {
+      if other != place { is_untouched(old state, state, other) }
+    }
+  }
+
   (id, number) = place
   Duplicate { text, reading } = state.duplicates.get(place) else panic("its place was just found")
   var upload = state.uploads.get(id) else panic("an upload is never removed")
@@ -70,11 +252,7 @@ fn judge_again(edit state: State, place: (Text, Int)) {
   }
 
   if not state.weighings.has((reading.scale, reading.number)) { state.duplicates.remove(place) }
-  counting.judge(
-    edit state,
-    id,
-    Line { number, text, content: :reading(reading) },
-    edit upload.tally,
-  )
+  line = Line { number, text, content: :reading(reading) }
+  counting.judge(edit state, id, line, edit upload.tally)
   state.uploads.put(id, upload)
 }
