@@ -11,8 +11,8 @@ the number still needed.
     LEAD_TOKENS=ann:[REDACTED] tmp/main
 
 `LEAD_TOKENS` has a name:token pair for each survey lead, with commas between them. Only a lead may
-upload, but **anyone who can reach the server may read it.** `HOST` and `PORT` say where it listens,
-and `DATA` is the folder for its data.
+upload or withdraw, but **anyone who can reach the server may read it.** `HOST` and `PORT` say
+where it listens, and `DATA` is the folder for its data.
 
 The live dashboard and its upload form are at http://127.0.0.1:8080. Or, from a shell:
 
@@ -25,10 +25,11 @@ The live dashboard and its upload form are at http://127.0.0.1:8080. Or, from a 
 |-|-|
 | `POST /uploads` | Takes a log, and says how many readings were counted, repeated and rejected |
 | `GET /uploads` | Lists the uploads, newest first. For more, pass the reply's `next` as `?from=` |
-| `GET /uploads/:id` | Lists an upload's rejected lines and why, with pages in the same way |
+| `GET /uploads/:id` | Gives an upload's count and mean in each category, and its rejected lines and why, with pages in the same way |
+| `POST /uploads/:id/withdrawal` | Takes `{"reason": "..."}`, and withdraws the upload |
 | `GET /categories`, `/categories.csv` | Each category's count, mean, progress and standard mass |
 | `GET /categories/:name/standard-mass` | The published mass, or 409 with `still_needed` |
-| `GET /events` | Sends the event `changed` at first, and after each upload |
+| `GET /events` | Sends the event `changed` at first, and after each upload or withdrawal |
 | `GET /healthz` | Says that the server is up |
 
 `station` is an airport's code, `season` is summer or winter, and `route_type` is domestic,
@@ -46,6 +47,32 @@ is that scale's number for the weighing. `mass_kg` always has one decimal, as in
 | child | C | 5.0 to 100.0 kg |
 | carry_on_bag | B | 0.1 to 30.0 kg |
 
+## Withdrawing an upload
+The dashboard links to each upload's page, whose means help to find a bad one. Any lead may withdraw
+it by the form there, or by the route, with a reason of 1 to 500 characters. The survey then becomes
+what the standing uploads alone would have made it, in their order. So their repeats, and their
+lines that were rejected as `number_taken`, are judged again.
+
+The answer has the `upload` and three numbers. Of the weighings that were counted under it,
+`removed` no longer count, and `kept` still do, under another upload. So a bad log that was sent
+twice has to be withdrawn twice. `added` is how many count now that didn't before.
+
+A withdrawn upload stays listed, with the numbers, means and rejected lines that it had just before,
+and its `withdrawn` has `by`, `at` and `reason`. There's no undo, and a second withdrawal gets 409
+`already_withdrawn`. Sending its log again makes a new upload.
+
+**After a scale's counter is reset,** withdraw the clashing upload, even if it counted nothing,
+before sending its log under a new scale name. Otherwise its readings can be counted twice, at once
+or after a later withdrawal.
+
+**Uploads from before this program had withdrawals** can be withdrawn too. But their repeats and
+rejected lines weren't kept in full, so those stay as recorded and are never judged again. If you
+withdraw an upload that such a log repeated or clashed with, **send that log again** to have its
+readings counted.
+
+Withdrawing 20,000 readings from a survey of 500,000 weighings takes under a second. Each other
+upload with all the same numbers adds up to a quarter of a second, during which uploads wait.
+
 ## What's checked
 **Proved,** taking the store and the csv library to work as they say:
 - **Reading a log.** A log's text is refused just when its header is bad, a later header differs
@@ -58,10 +85,17 @@ is that scale's number for the weighing. `mass_kg` always has one decimal, as in
   listed as rejected. Each new weighing is the log's first valid reading with a scale and number that
   hadn't been counted. A valid reading is only rejected if those were counted with another category
   or mass. So a repeat never is, unless it's on a last line that may have been cut short. Counting
-  the same readings again moves no figure.
+  the same readings again moves no figure. A valid line is kept whole, to be judged again, unless it's
+  counted under its own upload.
+- **Withdrawing.** Each scale and number that was counted under the upload goes to the earliest kept
+  line of another upload that has it, or is free if there's none. Each other kept line with it is
+  then listed as `number_taken` just if its category or mass differs. No other weighing or rejected
+  line changes. The upload is recorded with the lead, time and reason that it was given, and keeps
+  its numbers. It's refused as unknown, or as already withdrawn, just when it is.
 - **What's saved.** On every route, each category's totals follow its stored weighings, and the
-  uploads' numbers of counted and rejected readings add up to the rows that were saved. No route
-  edits or removes a weighing, a rejected line or an upload.
+  standing uploads' counted readings and all uploads' rejected ones add up to the rows that were
+  saved. Only a withdrawal edits or removes a row, other than those totals. A standing upload never
+  loses a weighing, and no upload is removed. A withdrawn upload and its rejected lines never change.
 - **Publishing.** A mass is published just when its sample has 30 weighings and is large enough for
   1% error at 95% confidence. Otherwise the number still needed is what's missing from the least such
   size, at the present mean and deviation. A published mass is the exact mean, rounded up to the
@@ -72,17 +106,20 @@ is that scale's number for the weighing. `mass_kg` always has one decimal, as in
 - **Access.** A route that can save needs a credential.
 
 The proofs begin at a form that has been taken apart, and end at the figures and the reply's values.
-They don't say that a valid upload goes on to be counted, and they don't rule out a panic.
+They don't say that a valid upload or withdrawal goes on to be saved, and they don't rule out a panic.
 
-**Checked as it runs:** a stored weighing is plausible for its category, and an upload's rejected
-lines are saved under that upload.
+**Checked as it runs:** a stored weighing is plausible for its category, and each upload's numbers
+of counted and rejected readings match the rows that are saved under it.
 
-**Only tested:** that a valid upload is counted, the form's other fields, the 4 MiB limit, which
-tokens are a lead's, writing the figures and the rejected lines as JSON, CSV and pages, the live
-events, uploads at the same time, and crashes and disk faults.
+**Only tested:** that any series of uploads and withdrawals leaves what the standing uploads alone
+would give, which is compared with counting them afresh. Also that a valid upload is counted, the
+form's other fields, the 4 MiB limit, an upload's means, a withdrawal's reason and three numbers,
+older data, which tokens are a lead's, writing the figures and the rejected lines as JSON, CSV and
+pages, the live events, uploads and withdrawals at the same time, and crashes and disk faults.
 
-src/dashboard.js, which sends the form and refreshes the page, is tested against the built server in
-a small stand-in for a browser. That needs Node, and test/dashboard.sh is skipped without it.
+src/dashboard.js and src/report.js, which send the forms and refresh the pages, are tested against
+the built server in a small stand-in for a browser. That needs Node, and test/dashboard.sh is
+skipped without it.
 
 **Not tested:** the pages in a real browser, and the 409 for a category that has reached 100 million
 weighings.
