@@ -71,7 +71,7 @@ withdraw an upload that such a log repeated or clashed with, **send that log aga
 readings counted.
 
 Withdrawing 20,000 readings from a survey of 500,000 weighings takes under a second. Each other
-upload with all the same numbers adds up to a quarter of a second, during which uploads wait.
+upload with all the same numbers adds about a quarter of a second, during which uploads wait.
 
 ## What's checked
 **Proved,** taking the store and the csv library to work as they say:

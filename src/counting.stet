@@ -82,22 +82,23 @@ pub fn count_lines(edit state: State, upload_id: Str, lines: [Line]) -> Tally {
         and identical(state.weighings, old state.weighings)
     }
 
-    if line.content is :reading(reading) and state.weighings.has((reading.scale, reading.number)) {
+    is_weighing = judge(edit state, upload_id, line, edit tally)
+    if not is_weighing and line.content is :reading(reading) {
       state.duplicates.insert((upload_id, line.number), Duplicate { text: line.text, reading })
     }
-
-    judge(edit state, upload_id, line, edit tally)
   }
 
   tally
 }
 
 // Counts one line or lists it as rejected, unless it's a repeat, and adds it to its upload's tally.
-pub fn judge(edit state: State, upload_id: Str, line: Line, edit tally: Tally) {
+// Returns whether it was counted.
+pub fn judge(edit state: State, upload_id: Str, line: Line, edit tally: Tally) -> Bool {
   match outcome_of(state, line) {
     :new(reading) => {
       add_weighing(edit state, upload_id, reading)
       tally.counted += 1
+      return true
     }
     :repeat => tally.repeated += 1
     :rejected(reason) => {
@@ -105,6 +106,8 @@ pub fn judge(edit state: State, upload_id: Str, line: Line, edit tally: Tally) {
       tally.rejected += 1
     }
   }
+
+  false
 }
 
 spec fn is_counted(state: State, line: Line) -> Bool {

@@ -251,8 +251,8 @@ fn judge_again(edit state: State, place: Place) {
     upload.tally.repeated -= 1
   }
 
-  if not state.weighings.has((reading.scale, reading.number)) { state.duplicates.remove(place) }
   line = Line { number, text, content: :reading(reading) }
-  counting.judge(edit state, id, line, edit upload.tally)
+  is_weighing = counting.judge(edit state, id, line, edit upload.tally)
+  if is_weighing { state.duplicates.remove(place) }
   state.uploads.put(id, upload)
 }
