@@ -1,11 +1,15 @@
 # Notes
 
 ## Open questions
-None.
+- **Should the all-adult mass be refused while the men's or the women's mass is?** Its ticket says
+  only that the answer is 200, but that would publish a mass from a sample that's too small, against
+  rule 1. So for now it's refused, with 409, whenever a category that has a share in the mix is. A
+  looser test of the mix's own error could publish some mixes sooner, but SPEC.md has none.
 
 ## Rules that must always hold
 1. No standard mass is published from a sample too small for 1% error at 95% confidence. A refusal
-   says how many more weighings are needed.
+   says how many more weighings are needed. That includes the all-adult mass, which needs a large
+   enough sample of men unless its mix has none, and likewise of women.
 2. A published mass is the mean, rounded up to the whole kilogram. It's never below the mean.
 3. No weighing is counted twice, however often its log is uploaded.
 4. No reading of a standing upload is dropped unseen. Each is counted, is a repeat of one that's
@@ -22,6 +26,8 @@ None.
     A withdrawn upload keeps the numbers, means and rejected lines that it had just before.
 11. Nothing but a withdrawal changes what an earlier upload counted or listed.
 12. Only a survey lead may upload or withdraw, and any lead may withdraw any upload.
+13. The all-adult mass is never below its mix's exact mean, and is less than a kilogram above it.
+14. The dashboard and `GET /adult-mass` always agree.
 
 ## Other rules
 - All standing uploads make up one survey, with one standard mass for each category, whatever their
@@ -32,6 +38,8 @@ None.
   upload and withdrawal, so it can rise or fall, and a published mass can change or be refused again.
 - The mean is shown to the nearest 0.01 kg, but the standard mass comes from the exact mean. So a
   mean that's shown as 80.00 can be published as 81.
+- A refused mix still shows its mean, as a refused category does. It has none while a category with
+  a share in it has no weighings.
 - A reading is known by its scale and number alone, whatever station it's uploaded under. Case and
   surrounding spaces in a scale's name don't matter, and nor do zeros before a number.
 - If a scale and number come again with another category or mass, the first stands and the later
