@@ -25,6 +25,7 @@ spec fn is_precise_at(sample: Sample, size: Int) -> Bool {
 // The number of weighings that the category needs in all, going by those that it has.
 pub fn required_size(sample: Sample) -> Int {
   claim result >= 30
+  claim result <= 196 * 196 * 2 * 3_000  // so that two of these can be added without overflow
   claim if sample.count < 2 {
     result == 30
   } else {
