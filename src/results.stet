@@ -1,19 +1,21 @@
-// The routes that report each category's figures.
+// The routes that report each category's figures, and those for all adults.
 import csv
 import error
 import json { Json }
 import server/http { Anyone, Request }
 import server/sheets
 import server/verbs { Verbs }
+import ./adult_mass { Mix, Percent }
 import ./category { Category }
 import ./sample { MeanKg, Sample }
-import ./standard_mass
+import ./standard_mass { Verdict }
 import ./state { database, State }
 
 pub fn add_routes(edit router: http.Router<Text>) {
   router.read("GET /categories", list)
   router.read("GET /categories.csv", download)
   router.read("GET /categories/:name/standard-mass", show_standard_mass)
+  router.read("GET /adult-mass", show_adult_mass)
 }
 
 pub data Figures {
@@ -113,7 +115,75 @@ fn mass_reply(state: State, category: Category) -> http.Response {
     return http.json_of(200, Published { category, standard_mass_kg: kg })
   }
 
-  missing = still_needed.with_noun("more weighing", "more weighings")
-  message = "The sample is too small. It needs {missing}."
+  message = refusal_message(still_needed)
   http.json(409, json.encode(Refusal { error: "sample_too_small", message, still_needed }))
+}
+
+fn refusal_message(still_needed: Int) -> Text {
+  missing = still_needed.with_noun("more weighing", "more weighings")
+  "The sample is too small. It needs {missing}."
+}
+
+pub data AdultFigures { male_percent: Percent, mean_kg: MeanKg?, verdict: Verdict }
+
+// The route and the dashboard both show these figures, and work out none of their own.
+pub fn adult_figures(state: State, male_percent: Percent) -> AdultFigures {
+  claim result.male_percent == male_percent
+  claim result.mean_kg == mix_in(state, male_percent).mean_kg()
+  claim result.verdict == mix_in(state, male_percent).verdict()
+
+  mix = Mix { male_percent, men: state.sample(:adult_male), women: state.sample(:adult_female) }
+  AdultFigures { male_percent, mean_kg: mix.mean_kg(), verdict: mix.verdict() }
+}
+
+spec fn mix_in(state: State, male_percent: Percent) -> Mix {
+  Mix { male_percent, men: state.sample(:adult_male), women: state.sample(:adult_female) }
+}
+
+data WantedMix { male_percent: Percent = 80 }
+WantedMix is http.Query { null_is_none = false }
+
+data AdultMass is Json { male_percent: Percent, mean_kg: MeanKg?, standard_mass_kg: Int }
+
+data AdultRefusal {
+  error: Text,
+  message: Text,
+  male_percent: Percent,
+  mean_kg: MeanKg?,
+  still_needed: Int,
+}
+
+AdultRefusal is Json { writes_null = true }
+
+fn show_adult_mass(_: Anyone, request: Request, wanted: WantedMix) -> http.Response {
+  claim before adult_figures(_, male_percent) { male_percent == wanted.male_percent }
+
+  database.read(request, state => adult_reply(adult_figures(state, wanted.male_percent)))
+}
+
+// As for a category, a refusal has a status of its own.
+fn adult_reply(figures: AdultFigures) -> http.Response {
+  claim result.status == if figures.verdict is :published(_) { 200 } else { 409 }
+  claim match figures.verdict {
+    :published(kg) => last http.json_of<AdultMass>(_, body) returned _
+      and body.male_percent == figures.male_percent
+      and body.mean_kg == figures.mean_kg
+      and body.standard_mass_kg == kg
+    :refused(more) => last json.encode<AdultRefusal>(body) returned _
+      and body.male_percent == figures.male_percent
+      and body.mean_kg == figures.mean_kg
+      and body.still_needed == more
+  }
+
+  AdultFigures { male_percent, mean_kg, verdict } = figures
+  match verdict {
+    :published(kg) => http.json_of(200, AdultMass { male_percent, mean_kg, standard_mass_kg: kg })
+    :refused(still_needed) => http.json(409, json.encode(AdultRefusal {
+      error: "sample_too_small",
+      message: refusal_message(still_needed),
+      male_percent,
+      mean_kg,
+      still_needed,
+    }))
+  }
 }
