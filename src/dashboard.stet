@@ -5,7 +5,8 @@ import server/http { Anyone, Request, Response }
 import server/page
 import server/updates
 import server/verbs { Verbs }
-import ./results { Figures }
+import ./adult_mass { Percent }
+import ./results { AdultFigures, Figures }
 import ./sample { MeanKg }
 import ./state { database, RouteType, Season, Share }
 import ./uploads { Listing, RejectedLine, Report, Summary, Wanted, Withdrawn }
@@ -14,6 +15,9 @@ const javascript: Literal = "text/javascript; charset=utf-8"
 const style: Html = embed "style.html"
 const dashboard_script: Literal = embed "dashboard.js"
 const report_script: Literal = embed "report.js"
+
+// The percentage of men on most flights, and on charters.
+const usual_mixes: List<Percent> = [80, 50]
 
 pub fn add_routes(edit router: http.Router<Text>) {
   router.read("GET /", show_dashboard)
@@ -33,8 +37,9 @@ fn watch(_: Anyone, edit out: http.Stream, request: Request) {
 }
 
 fn show_dashboard(_: Anyone, request: Request, wanted: Wanted) -> Response {
-  (figures, listing) = database.read(request, state => {
-    (results.all_figures(state), uploads.listing(state, wanted.from))
+  (figures, adults, listing) = database.read(request, state => {
+    mixes = usual_mixes.map(male_percent => results.adult_figures(state, male_percent))
+    (results.all_figures(state), mixes, uploads.listing(state, wanted.from))
   })
 
   respond(
@@ -42,7 +47,7 @@ fn show_dashboard(_: Anyone, request: Request, wanted: Wanted) -> Response {
     """
       {upload_form()}
       <p id="notice" class="refused" role="status"></p>
-      <div id="live">{figures_section(figures)}{uploads_section(listing)}</div>
+      <div id="live">{figures_section(figures)}{adults_section(adults)}{uploads_section(listing)}</div>
       <script type="module" src="/dashboard.js"></script>
       """,
   )
@@ -114,18 +119,41 @@ fn figures_section(all: [Figures]) -> Html {
 
 fn figures_row(figures: Figures) -> Html {
   Figures { category: kind, count, mean_kg, required, still_needed, standard_mass_kg } = figures
-  verdict: Html = if standard_mass_kg is some(kg) {
-    "<td class='published'>{kg} kg</td>"
-  } else {
-    "<td class='refused'>Refused: {still_needed.with_commas()} more needed</td>"
-  }
-
+  verdict = if standard_mass_kg is some(kg) { mass_cell(kg) } else { refusal_cell(still_needed) }
   """
     <tr><th>{kind.title}</th><td class="number">{count.with_commas()}</td>
     <td class="number">{mean_text(mean_kg)}</td>
     <td><progress value="{count}" max="{required}"></progress>
     {count.with_commas()} of {required.with_commas()}</td>{verdict}</tr>
     """
+}
+
+fn adults_section(mixes: [AdultFigures]) -> Html {
+  """
+    <table>
+    <tr><th>Mix</th><th class="number">Mean</th><th>Standard mass</th></tr>
+    {mixes.map(figures => adults_row(figures))}
+    </table>
+    <p>A mix's mass is published once both the men's and the women's are.</p>
+    """
+}
+
+fn adults_row(figures: AdultFigures) -> Html {
+  verdict = match figures.verdict {
+    :published(kg) => mass_cell(kg)
+    :refused(still_needed) => refusal_cell(still_needed)
+  }
+
+  """
+    <tr><th>All adults, {figures.male_percent}% men</th>
+    <td class="number">{mean_text(figures.mean_kg)}</td>{verdict}</tr>
+    """
+}
+
+fn mass_cell(kg: Int) -> Html { "<td class='published'>{kg} kg</td>" }
+
+fn refusal_cell(still_needed: Int) -> Html {
+  "<td class='refused'>Refused: {still_needed.with_commas()} more needed</td>"
 }
 
 fn mean_text(mean: MeanKg?) -> Text {

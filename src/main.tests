@@ -820,11 +820,19 @@ fn adult_mass_at(male_percent: Int) -> Reply {
   anonymous().get("/adult-mass?male_percent={male_percent}")
 }
 
+// The dashboard only has rows for the two usual mixes.
+fn expect_on_dashboard(male_percent: Int, mean: Str, verdict: Str) {
+  if male_percent is not 80 | 50 { return }
+  row = row_on("/", ">All adults, {male_percent}% men<")
+  expect row.count("<td") == 2 and row.contains(">{mean}<") and row.contains(">{verdict}<")
+}
+
 fn expect_adults(male_percent: Int, mean: Str, kg: Int) {
   reply = adult_mass_at(male_percent)
   expect reply.status() == 200
   expect reply.body
     == "\{\"male_percent\":{male_percent},\"mean_kg\":{mean},\"standard_mass_kg\":{kg}}"
+  expect_on_dashboard(male_percent, "{mean} kg", "{kg} kg")
 }
 
 fn expect_adults_refused(male_percent: Int, mean: Str, still_needed: Int) {
@@ -832,6 +840,8 @@ fn expect_adults_refused(male_percent: Int, mean: Str, still_needed: Int) {
   expect reply.status() == 409 and not reply.body.contains("standard_mass_kg")
   expect ["error", "male_percent", "mean_kg", "still_needed"].map(key => reply.json_at(key))
     == [`"sample_too_small"`, "{male_percent}", mean, "{still_needed}"]
+  shown_mean = if mean == "null" { "–" } else { "{mean} kg" }
+  expect_on_dashboard(male_percent, shown_mean, "Refused: {still_needed.with_commas()} more needed")
 }
 
 test "the all-adult mass is for 80% men unless another mix is asked for, and isn't a category" {

@@ -293,6 +293,26 @@ const scenes = {
     assert.deepEqual(messages(page), ["This upload was already withdrawn."]);
     assert.match(rowOf(page, "gate.csv").textContent, /Withdrawn by ann .*First try/);
   },
+
+  async "the all-adult figures follow uploads and withdrawals on an open dashboard"(lead, watcher) {
+    const cells = title => all(rowOf(watcher, title), "td").map(cell => cell.textContent);
+    const adults = () => [...cells("All adults, 80% men"), ...cells("All adults, 50% men")];
+    const thirty = (code, kg) =>
+      Array.from({ length: 30 }, (_, number) => `${code}${kg},${number},${code},${kg}.0\n`).join("");
+
+    // Start from an empty survey.
+    const { uploads } = await (await fetch(new URL("/uploads", lead.href))).json();
+    for (const { id } of uploads.filter(upload => !upload.withdrawn)) {
+      await withdraw(await openTab(new URL(`/reports/${id}`, lead.href).href), "Starting again");
+    }
+    await becomes(adults, ["–", "Refused: 60 more needed", "–", "Refused: 60 more needed"]);
+
+    await submit(lead, header + thirty("M", 90) + thirty("F", 70));
+    await submit(lead, header + thirty("F", 71));
+    await becomes(adults, ["86.10 kg", "87 kg", "80.25 kg", "81 kg"]);
+    await withdraw(await openNewestReport(watcher), "Faulty");
+    await becomes(adults, ["86.00 kg", "86 kg", "80.00 kg", "80 kg"]);
+  },
 };
 
 await start();
