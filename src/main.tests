@@ -454,18 +454,23 @@ test "the dashboard's form has the fields and choices that an upload takes" {
 // The proofs stop at the figures, so this follows them into the JSON and the sheet. A run is 15
 // readings of one mass under consecutive numbers, so that a few runs repeat, clash or publish.
 type Few = Int where 0 <= it <= 3
-data Run { block: Few, is_bag: Bool, mass: Few }
+type Kind = man | woman | bag
+data Run { block: Few, kind: Kind, mass: Few }
 type Runs = List<Run> where it.size <= 4
 type Action = send(Runs) | withdraw(Few) | lose_power
 type Actions = List<Action> where it.size <= 7
 
 // The last mass of each kind is just outside its plausible range.
 fn Run.tenths(self) -> Int {
-  if @is_bag { [70, 71, 95, 301][@mass] } else { [800, 801, 950, 299][@mass] }
+  match @kind {
+    :man => [800, 801, 950, 299][@mass]
+    :woman => [700, 701, 850, 299][@mass]
+    :bag => [70, 71, 95, 301][@mass]
+  }
 }
 
 fn Run.readings(self) -> Text {
-  cells = "{if @is_bag { "B" } else { "M" }},{@tenths() / 10}.{@tenths() % 10}"
+  cells = "{["M", "F", "B"][Int(@kind)]},{@tenths() / 10}.{@tenths() % 10}"
   List.filled_by(15, at => "G1,{@block * 15 + at},{cells}\n").join("")
 }
 
@@ -483,8 +488,12 @@ fn textbook_figures(runs: [Run]) -> List<Text> {
 
 fn expect_figures(firsts: [Run]) {
   (list, sheet) = (anonymous().get("/categories"), anonymous().get("/categories.csv"))
-  for (at, name, is_bag) in [(0, "adult_male", false), (3, "carry_on_bag", true)] {
-    figures = textbook_figures(firsts.filter(run => run.is_bag == is_bag))
+  for (at, name, kind) in [
+    (0, "adult_male", Kind.man),
+    (1, "adult_female", Kind.woman),
+    (3, "carry_on_bag", Kind.bag),
+  ] {
+    figures = textbook_figures(firsts.filter(run => run.kind == kind))
     expect ["count", "mean_kg", "required", "still_needed", "standard_mass_kg"].map(
       key => list.json_at("categories.{at}.{key}")
     ) == figures
@@ -497,6 +506,29 @@ fn expect_figures(firsts: [Run]) {
       expect reply.status() == 200 and reply.json_at("standard_mass_kg") == figures[4]
     }
   }
+}
+
+// A category has up to four runs, so its mean is a whole number of 120ths of a kilogram.
+fn expect_mix(firsts: [Run], male_percent: Int) {
+  var exact: Int? = 0, still_needed = 0  // The mean is in 12,000ths of a kilogram.
+  for (kind, percent) in [(Kind.man, male_percent), (Kind.woman, 100 - male_percent)] {
+    if percent == 0 { continue }
+    runs = firsts.filter(run => run.kind == kind)
+    still_needed += textbook_figures(runs)[3].to_int() else panic("it's a number")
+    exact = if exact is some(so_far) and not runs.is_empty() {
+      some(so_far + percent * 12 * runs.sum(run => run.tenths()) / runs.size)
+    } else {
+      none
+    }
+  }
+
+  mean = exact else return expect_adults_refused(male_percent, "null", still_needed)
+  shown = (F64((mean + 60) / 120) / 100.0).to_fixed(2)
+  if still_needed > 0 {
+    return expect_adults_refused(male_percent, shown, still_needed)
+  }
+
+  expect_adults(male_percent, shown, mean.ceil_div(12_000))
 }
 
 // Adds a log's first readings to the list, and returns the tally that it should get.
@@ -547,6 +579,7 @@ test "every route agrees with a plain list of the standing logs' first readings"
       }
 
       expect_figures(firsts)
+      for male_percent in [0, 50, 80, 100] { expect_mix(firsts, male_percent) }
     }
 
     var replayed = List<Run>()

@@ -11,6 +11,7 @@ import time
 import urllib.error
 import urllib.request
 from concurrent.futures import ThreadPoolExecutor
+from fractions import Fraction
 
 URL = os.environ["URL"]
 TOKEN = "a-long-token-for-ann"
@@ -100,6 +101,19 @@ def check_figures(masses, is_bag_published):
         assert figures["standard_mass_kg"] == (math.ceil(mean / 10) if is_enough else None), figures
         published.append(is_enough)
     assert published == [True, True, True, is_bag_published]
+    check_adult_masses(masses)
+
+
+def check_adult_masses(masses):
+    adults = masses["adult_male"], masses["adult_female"]
+    men, women = (Fraction(sum(sample), 10 * len(sample)) for sample in adults)
+    for percent in range(101):
+        exact = (percent * men + (100 - percent) * women) / 100
+        assert json.loads(get(f"/adult-mass?male_percent={percent}"), parse_float=Fraction) == {
+            "male_percent": percent,
+            "mean_kg": Fraction(math.floor(100 * exact + Fraction(1, 2)), 100),
+            "standard_mass_kg": math.ceil(exact),
+        }, percent
 
 
 def count_listed_rejections(upload_id):
