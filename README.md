@@ -29,11 +29,28 @@ The live dashboard and its upload form are at http://127.0.0.1:8080. Or, from a 
 | `POST /uploads/:id/withdrawal` | Takes `{"reason": "..."}`, and withdraws the upload |
 | `GET /categories`, `/categories.csv` | Each category's count, mean, progress and standard mass |
 | `GET /categories/:name/standard-mass` | The published mass, or 409 with `still_needed` |
+| `GET /adult-mass?male_percent=80` | One mass for all adults, at that mix of men and women |
 | `GET /events` | Sends the event `changed` at first, and after each upload or withdrawal |
 | `GET /healthz` | Says that the server is up |
 
 `station` is an airport's code, `season` is summer or winter, and `route_type` is domestic,
 regional, intercontinental or charter.
+
+## One mass for all adults
+`GET /adult-mass` is for a load sheet that only knows that a passenger is an adult. `male_percent`
+is a whole number from 0 to 100, and is 80 if it's left out. Any other value, or an empty one, gets
+400. The mix's mean is that percentage of the men's exact mean plus the rest of the women's, however
+many of each were weighed. For men of 88.1 kg and women of 70.1 kg, the answer is:
+
+    {"male_percent":80,"mean_kg":84.50,"standard_mass_kg":85}
+
+`mean_kg` is to the nearest 0.01 kg, with a tie going up, and the mass is the exact mean, rounded up
+to the whole kilogram. The dashboard shows both for 80% and 50% men.
+
+**A mix is refused while the men's or the women's own mass is,** unless that category has no share
+in it, as at 0 or 100. The answer is then 409 `sample_too_small`, with no mass. Its `still_needed`
+adds up what the categories with a share need, and `GET /categories` says which they are. It also
+has `male_percent` and `mean_kg`, which is null while one of them has no weighings.
 
 ## A scale's log
 A log is CSV, of up to 20,000 readings and 4 MiB. Its header names the four columns above, in any
@@ -103,6 +120,12 @@ upload with all the same numbers adds about a quarter of a second, during which 
 - **The figures.** Each category's count, mean, required size, number still needed and mass come
   from its own totals, and the mean is the exact one to the nearest 0.01 kg. The standard-mass route
   builds its reply for the category that's named, with 200 and that mass, or 409 and that number.
+- **All adults.** A mix's mass is published just when each category with a share in it has a large
+  enough sample, and otherwise the number still needed is the sum of theirs. The mass is never below
+  the mix's exact mean, and is less than a kilogram above it. When the men's and the women's masses
+  are both published, it's never outside them. The mean is the exact one to the nearest 0.01 kg. The
+  figures come from the men's and the women's totals, and the reply that's built from them has 200
+  and that mass, or 409 and that number.
 - **Access.** A route that can save needs a credential.
 
 The proofs begin at a form that has been taken apart, and end at the figures and the reply's values.
@@ -115,7 +138,9 @@ of counted and rejected readings match the rows that are saved under it.
 would give, which is compared with counting them afresh. Also that a valid upload is counted, the
 form's other fields, the 4 MiB limit, an upload's means, a withdrawal's reason and three numbers,
 older data, which tokens are a lead's, writing the figures and the rejected lines as JSON, CSV and
-pages, the live events, uploads and withdrawals at the same time, and crashes and disk faults.
+pages, reading `male_percent`, that the dashboard and `/adult-mass` agree (one function gives both
+their figures), the live events, uploads and withdrawals at the same time, and crashes and disk
+faults.
 
 src/dashboard.js and src/report.js, which send the forms and refresh the pages, are tested against
 the built server in a small stand-in for a browser. That needs Node, and test/dashboard.sh is
