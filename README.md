@@ -92,23 +92,26 @@ upload with all the same numbers adds about a quarter of a second, during which 
 
 ## What's checked
 **Proved,** taking the store and the csv library to work as they say:
-- **Reading a log.** A log's text is refused just when its header is bad, a later header differs
-  from it, or it has over 20,000 readings. Otherwise each line below the header that isn't blank is
-  reported once, under its own number. A valid line gives the scale, number, category and mass that
-  are written in it, and any other is rejected for its first fault. So is a last line that may have
-  been cut short (NOTES.md). src/log_format.stet says what's valid, and what's taken for a header.
+- **Reading a log.** Each line below the header that isn't blank is read once, under its own line
+  number. A valid line gives the scale, number, category and mass that are written in it, and any
+  other is rejected for its first fault. A last line that may have been cut short is rejected too
+  (NOTES.md). src/log_format.stet says what's valid.
+- **Refusing a log.** A log's text is refused just when its header is bad, a later header differs
+  from it, or it has over 20,000 lines below the header that aren't blank. That's only proved for a
+  later header that's on a line of valid CSV, with at least three of the four column names. **Any
+  other is missed, and the lines below it are read by the first header's columns,** which can count
+  wrong masses or count a weighing twice (REVIEWS.md). So send logs whose columns differ one by one.
 - **Counting.** An upload counts no lines but those of its form's one file, and isn't accepted with
-  a second file or an unknown field. When a log is counted, each line ends up stored as a weighing or
-  listed as rejected. Each new weighing is the log's first valid reading with a scale and number that
-  hadn't been counted. A valid reading is only rejected if those were counted with another category
-  or mass. So a repeat never is, unless it's on a last line that may have been cut short. Counting
-  the same readings again moves no figure. A valid line is kept whole, to be judged again, unless it's
-  counted under its own upload.
-- **Withdrawing.** Each scale and number that was counted under the upload goes to the earliest kept
-  line of another upload that has it, or is free if there's none. Each other kept line with it is
-  then listed as `number_taken` just if its category or mass differs. No other weighing or rejected
-  line changes. The upload is recorded with the lead, time and reason that it was given, and keeps
-  its numbers. It's refused as unknown, or as already withdrawn, just when it is.
+  a second file or an unknown field. Each line is counted, repeats a counted weighing, or is listed
+  as rejected. A new weighing is the log's first valid reading with a scale and number that hadn't
+  been counted. Unless it may have been cut short, a valid reading is only rejected if its scale and
+  number were counted with another category or mass. Counting the same readings again moves no
+  figure. Repeats and `number_taken` lines are saved, so that a withdrawal can judge them again.
+- **Withdrawing.** Each scale and number that was counted under the upload goes to the earliest
+  saved line of another upload that has it, or is free if there's none. The other saved lines with
+  it are then listed as `number_taken` just if their category or mass differs. No other weighing or
+  rejected line changes. The upload keeps its numbers, and records who withdrew it, when and why. A
+  withdrawal is refused as unknown, or as already withdrawn, just when that's so.
 - **What's saved.** On every route, each category's totals follow its stored weighings, and the
   standing uploads' counted readings and all uploads' rejected ones add up to the rows that were
   saved. Only a withdrawal edits or removes a row, other than those totals. A standing upload never
@@ -128,19 +131,20 @@ upload with all the same numbers adds about a quarter of a second, during which 
   and that mass, or 409 and that number.
 - **Access.** A route that can save needs a credential.
 
-The proofs begin at a form that has been taken apart, and end at the figures and the reply's values.
-They don't say that a valid upload or withdrawal goes on to be saved, and they don't rule out a panic.
+The proofs begin once a request has been taken apart, and end before its reply is written out. They
+don't say that a valid upload or withdrawal goes on to be saved, or that a withdrawal is given the
+upload, lead and reason that its request named. Those are only tested. Nor do they rule out a panic.
 
 **Checked as it runs:** a stored weighing is plausible for its category, and each upload's numbers
 of counted and rejected readings match the rows that are saved under it.
 
-**Only tested:** that any series of uploads and withdrawals leaves what the standing uploads alone
-would give, which is compared with counting them afresh. Also that a valid upload is counted, the
-form's other fields, the 4 MiB limit, an upload's means, a withdrawal's reason and three numbers,
-older data, which tokens are a lead's, writing the figures and the rejected lines as JSON, CSV and
-pages, reading `male_percent`, that the dashboard and `/adult-mass` agree (one function gives both
-their figures), the live events, uploads and withdrawals at the same time, and crashes and disk
-faults.
+**Only tested:**
+- That any series of uploads and withdrawals leaves what the standing uploads alone would give.
+- The form's other fields, the 4 MiB limit, `male_percent`, and which tokens are a lead's.
+- An upload's means, and a withdrawal's reason, status and three numbers.
+- The JSON, the CSV, the pages and the live events. That includes that the dashboard and
+  `/adult-mass` agree, though one function gives both their figures.
+- Older data, uploads and withdrawals at the same time, and crashes and disk faults.
 
 src/dashboard.js and src/report.js, which send the forms and refresh the pages, are tested against
 the built server in a small stand-in for a browser. That needs Node, and test/dashboard.sh is
