@@ -1,5 +1,65 @@
 # Reviews
 
+## 2027-01-07, second review, of commit a6797e8
+One new bug, in large withdrawals. The code hasn't changed since the review below, so its bug stands.
+
+### Bug: a bad upload can't be withdrawn once its numbers have been sent again often enough
+It takes some millions of later lines with that upload's scale and numbers, as when a scale's whole
+log is sent again each day. The times are from a machine with 4 cores and memory to spare.
+
+**Input.** On an empty survey, upload these logs, which all have the usual four columns:
+1. A bad one, with the lines `G1,n,M,176.0` for n from 1 to 20,000.
+2. For each k from 1 to 730, one with `G1,n,M,80.0` for n from 1 to 27 × k. Each gets 201.
+
+Then withdraw the first upload, with a lead's token and a valid reason.
+
+**The right answer** is 200, with 20,000 removed and 19,710 added, and then 80 kg for men. By rule 12
+in NOTES.md any lead may withdraw any upload. README.md says that each other upload with the same
+numbers makes it slower, and gives no limit.
+
+**What it did.** After 30 s it answered 503 `unavailable`, "it can't be done now", and saved nothing.
+It did the same after a restart, with no other caller. The server goes on publishing 176 kg for men.
+Sending the bad log once and the same 20,000 numbers 200 times also does it, if each line has a
+64-character scale name and a 120-character note.
+
+**A smaller withdrawal fails if someone uploads meanwhile.** Take k from 1 to 365 and n up to 54 × k.
+Half a second into the withdrawal, upload one reading from another scale. README.md says that uploads
+wait for a withdrawal. This one waited 10 s and got 201, and the withdrawal got the same 503 after
+22 s. Sent again with no other caller, it got 200 after 24 s. A withdrawal that took 8 s wasn't hurt.
+
+### For the owner to decide
+These aren't counted as bugs, but each was seen and could hurt a user.
+1. **A stranger can read a passenger's name and mass, and nobody can take them down.** NOTES.md says
+   that rejected lines are public. `G,1,F,71,Kari Nordmann` is rejected for its missing decimal, and
+   `GET /uploads/:id` still shows it, with no token, after the upload is withdrawn.
+2. **A season or route type in a query is ignored.** With only winter, domestic uploads,
+   `/categories/adult_male/standard-mass?season=summer&route_type=charter` gets 200 and their mass.
+3. **Zeros before a scale's name matter,** though those before a reading's number don't. If a
+   spreadsheet turns scale `007` into `7` and the log is sent again, 30 weighings become 60.
+4. **A column that gives the unit is ignored.** `U,1,M,176.0,lb` counts as 176 kg.
+5. **One rejected line can hide a whole log.** If a log of 1,000 readings whose lines end in CR alone
+   is joined below a valid one, the answer is 201 with 1 rejected, and 500 bytes of it are shown.
+6. **Logs with the same columns can't always be joined,** though NOTES.md says that they may be. If
+   the first has no final line break, the 400 says that the second's header "differs from the first".
+7. **Repeats can fill the memory, and then block a withdrawal.** With `STET_MEMORY=300M`, about 120
+   copies of one 20,000-line log did so. The next upload got 503, and so did withdrawing the first,
+   which a clashing upload had followed. Nothing was lost, and the last copy could be withdrawn
+   after a restart.
+
+### What was tried
+All of it was against the built server, and nothing else went wrong.
+- Withdrawals that judge up to 10 million lines again, alone and beside uploads. A hang-up, a stop
+  and a kill in the middle of one, and a restart after one that changed 3 million rows.
+- 475,000 weighings saved by the version before withdrawals, with a kill at eight points in the
+  first start of this one, and then a withdrawal.
+- 60 logs of nearly 4 MiB at once, 20,000 small uploads from eight callers, paging through them
+  while more arrived, made-up `from` values, and 900 event streams from one stranger.
+- Forms that were chunked, compressed, in base64 or cut short, or had the boundary in the log or a
+  second file with no name. Logs of 4 MiB of line breaks, quotes or bad bytes, with mixed line
+  endings, or with NULs or Ctrl-Z at the end. Reasons with control characters or half a surrogate.
+
+The pages' scripts were only read, as there's no browser here.
+
 ## 2027-01-07, of commit 8f55571
 One bug, in joined logs. None was found in the all-adult mass or in withdrawals.
 
