@@ -139,16 +139,31 @@ test "a note that mentions the columns isn't a header" {
 
 // A log of one weighing, with two of its columns swapped. Its cells can pass for one another.
 type Place = Int where 0 <= it <= 4
-data Layout { swapped: (Place, Place), is_upper_case: Bool, has_last_break: Bool }
 
-fn Layout.names(self) -> Text {
-  names = @row(["scale", "reading", "category", "mass_kg", "tare_kg"])
-  if @is_upper_case { names.upper_ascii() } else { names }
+table LineBreak | text: Str {
+  lf            | "\n"
+  cr_lf         | "\r\n"
+  cr            | "\r"
 }
 
+data Layout {
+  swapped: (Place, Place),
+  is_upper_case: Bool,
+  has_byte_order_mark: Bool,
+  quotes_names: Bool,
+  quotes_cells: Bool,
+  line_break: LineBreak,
+  has_last_break: Bool,
+}
+
+fn Layout.names(self) -> Text { @row(["scale", "reading", "category", "mass_kg", "tare_kg"]) }
+
 fn Layout.log(self, number: Int) -> Text {
+  names = if @is_upper_case { @names().upper_ascii() } else { @names() }
   cells = @row(["7", "{100 + number}", "M", "80.0", "35.0"])
-  "{@names()}\n{cells}{if @has_last_break { "\n" } else { "" }}"
+  mark = if @has_byte_order_mark { "\u{feff}" } else { "" }
+  end = if @has_last_break { @line_break.text } else { "" }
+  mark + quoted_if(@quotes_names, names) + @line_break.text + quoted_if(@quotes_cells, cells) + end
 }
 
 fn Layout.row(self, take cells: List<Text>) -> Text {
@@ -156,21 +171,30 @@ fn Layout.row(self, take cells: List<Text>) -> Text {
   cells.join(",")
 }
 
-test "however logs are joined, no reading is read as another" (first: Layout, rest: List<Layout>) {
-  layouts = [first] + rest
-  logs = List.filled_by(layouts.size, at => layouts[at].log(at))
-  taken = List.filled_by(layouts.size, at => reading("7", 100 + at, :adult_male, 800))
-  is_one_layout =
-    layouts.all(it => it.has_last_break and it.names().equals_no_case_ascii(first.names()))
+fn quoted_if(is_quoted: Bool, row: Str) -> Text {
+  if is_quoted { `"` + row.replace(",", `","`) + `"` } else { row }
+}
 
-  lines = parse(logs.join("")) catch _ {
-    expect not is_one_layout
-    return
+test "however logs are joined, no reading is misread or hidden" (
+  first: Layout,
+  rest: List<Layout>,
+) {
+  // Any refusal hides what comes below it, so the first two are also joined by themselves.
+  for layouts in [[first] + rest.first_items(1), [first] + rest] {
+    logs = List.filled_by(layouts.size, at => layouts[at].log(at))
+    taken = List.filled_by(layouts.size, at => reading("7", 100 + at, :adult_male, 800))
+    is_one_layout =
+      layouts.all(it => it.has_last_break and it.line_break != :cr and it.names() == first.names())
+
+    lines = parse(logs.join("")) catch _ {
+      expect not is_one_layout
+      continue
+    }
+
+    readings = lines.map(line => line.content).filter(content => content is :reading(_))
+    is_cut = not is_one_layout and lines.last()?.content == :rejected(:cut_short)
+    expect readings == taken.first_items(taken.size - Int(is_cut))
   }
-
-  readings = lines.map(line => line.content).filter(content => content is :reading(_))
-  expect readings.all(content => taken.has(content))
-  if is_one_layout { expect readings == taken }
 }
 
 test "a log may have 20,000 readings, and no more" {
