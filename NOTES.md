@@ -28,6 +28,7 @@
 12. Only a survey lead may upload or withdraw, and any lead may withdraw any upload.
 13. The all-adult mass is never below its mix's exact mean, and is less than a kilogram above it.
 14. The dashboard and `GET /adult-mass` always agree.
+15. In a file of valid logs joined together, no reading is ever read by another log's columns.
 
 ## Other rules
 - All standing uploads make up one survey, with one standard mass for each category, whatever their
@@ -57,9 +58,9 @@
   as too light.
 - If a log's last column is the scale, the reading or the category, its last line is rejected unless
   it ends with a line break. Otherwise reading 12, cut short, could be counted as reading 1 as well.
-- Logs with the same columns may be joined in one file, and each later header is listed as rejected.
-  Any other line with three of the column names for cells is a bad header, since the lines below it
-  would be misread.
+- A later header is the same header again if it has as many columns as the first, with the four in
+  the same places. Its capitals, its quotes and the names of its other columns don't matter.
+- An implausible reading isn't a valid one, so it refuses its log if it has `mass_kg` in it.
 - A rejected line's first 500 bytes are shown, and a file name's first 255.
 - A header may have up to 1,000 columns.
 - A log with a bad header, a bad form or too many readings is refused whole, and isn't recorded.

@@ -64,6 +64,13 @@ is that scale's number for the weighing. `mass_kg` always has one decimal, as in
 | child | C | 5.0 to 100.0 kg |
 | carry_on_bag | B | 0.1 to 30.0 kg |
 
+**Logs may be joined in one file only if each ends with a line break,** and all have the same
+columns. Each later header is then listed as a rejected line. The file is refused whole, with 400
+`bad_log`, if any other line seems to hold a header. That's a line with three of the four column
+names for cells, or one that has `mass_kg` anywhere in it, in any case, and isn't a valid reading.
+**A header such as `scale,number,category,mass_lb` is still missed,** and the lines below it are
+read by the first header's columns. So send logs whose columns differ one by one.
+
 ## Withdrawing an upload
 The dashboard links to each upload's page, whose means help to find a bad one. Any lead may withdraw
 it by the form there, or by the route, with a reason of 1 to 500 characters. The survey then becomes
@@ -96,11 +103,9 @@ upload with all the same numbers adds about a quarter of a second, during which 
   number. A valid line gives the scale, number, category and mass that are written in it, and any
   other is rejected for its first fault. A last line that may have been cut short is rejected too
   (NOTES.md). src/log_format.stet says what's valid.
-- **Refusing a log.** A log's text is refused just when its header is bad, a later header differs
-  from it, or it has over 20,000 lines below the header that aren't blank. That's only proved for a
-  later header that's on a line of valid CSV, with at least three of the four column names. **Any
-  other is missed, and the lines below it are read by the first header's columns,** which can count
-  wrong masses or count a weighing twice (REVIEWS.md). So send logs whose columns differ one by one.
+- **Refusing a log.** A log's text is refused just when its header is bad, a later line seems to hold
+  another log's header by the rule above, or it has over 20,000 lines below the header that aren't
+  blank. That the rule catches every valid log that could be misread is only tested.
 - **Counting.** An upload counts no lines but those of its form's one file, and isn't accepted with
   a second file or an unknown field. Each line is counted, repeats a counted weighing, or is listed
   as rejected. A new weighing is the log's first valid reading with a scale and number that hadn't

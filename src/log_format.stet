@@ -7,11 +7,26 @@ spec fn header_of(texts: [Str]) -> Columns? {
   columns_in(texts[try texts.find_where(text => not text.is_blank())])
 }
 
-// Whether a line has three or more column names for cells, and isn't a header with these columns.
+// A header with these columns may come again. Any other line is taken for another log's header if
+// it has three or more column names for cells, or if it has mass_kg in it and isn't a valid
+// reading.
 spec fn is_other_header(text: [u8], columns: Columns) -> Bool {
-  cells_in(text) is some(cells)
-    and cells.count(cell => names_a_column(cell.trim())) >= 3
-    and columns_in(text) != columns
+  columns_in(text) != columns
+    and (names_three_columns(text) or (has_mass_kg(text) and not is_reading(text, columns)))
+}
+
+spec fn names_three_columns(text: [u8]) -> Bool {
+  cells_in(text) is some(cells) and cells.count(cell => names_a_column(cell.trim())) >= 3
+}
+
+spec fn has_mass_kg(text: [u8]) -> Bool {
+  any at in 0..text.size - 6 { text[at..at + 7].equals_no_case_ascii("mass_kg") }
+}
+
+spec fn is_reading(text: [u8], columns: Columns) -> Bool {
+  any content: Content {
+    content is :reading(_) and content.is_read_from(text, columns)
+  }
 }
 
 spec fn has_other_header(texts: [Str], columns: Columns) -> Bool {

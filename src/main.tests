@@ -217,8 +217,7 @@ test "two logs that were counted aren't counted again when they're joined into o
     first = "{header}7,101,M,80.0\n"
     second = "reading,scale,category,mass_kg\n101,8,M,90.0\n102,8,M,91.0\n"
     for log in [first, second] { expect upload_file(lead("ann"), log).status() == 201 }
-    refusal = upload_file(lead("ann"), first + second)
-    expect refusal.status() == 400 and refusal.text_at("message").starts_with("line 3 has a header")
+    expect_header_on(3, first + second)
     expect men_counted() == 3
   })
 }

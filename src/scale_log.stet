@@ -117,7 +117,7 @@ pub fn parse(log: Str) -> List<Line> {
     if text.is_blank() { continue }
     if header is some(columns) {
       if lines.size == max_readings { fail BadLog.too_many_readings }
-      if changes_columns(text, columns) { fail BadLog.other_header(at + 1) }
+      if holds_other_header(text, columns) { fail BadLog.other_header(at + 1) }
       is_unended = at == texts.size - 1 and not log.ends_with("\n")
       content: Content = if is_unended and can_hide_a_cut(columns) {
         :rejected(:cut_short)
@@ -142,15 +142,29 @@ fn can_hide_a_cut(columns: Columns) -> Bool {
   last == columns.scale or last == columns.number or last == columns.category
 }
 
-// Whether this is the header of a log that was joined on, whose lines `columns` would misread.
-// Three names are enough, since its first runs into the line above if that had no line break.
-fn changes_columns(text: Str, columns: Columns) -> Bool {
+// Whether this line seems to hold the header of a log that was joined on, whose lines `columns`
+// could misread. That header may have run into other lines, and so needn't be valid CSV any more.
+fn holds_other_header(text: Str, columns: Columns) -> Bool {
   claim result == is_other_header(text, columns)
+
+  holds_header = has_three_column_names(text)
+    or (mentions_mass_column(text) and parse_line(text, columns) is not :reading(_))
+  holds_header and parse_header(text) != columns
+}
+
+fn has_three_column_names(text: Str) -> Bool {
+  claim result == names_three_columns(text)
 
   cells = cells_of(text) else return false
   spec written = cells_in(text) else []
   proof counts_the_same_names(cells, written)
-  cells.count(cell => is_column_name(cell.trim())) >= 3 and parse_header(text) != columns
+  cells.count(cell => is_column_name(cell.trim())) >= 3
+}
+
+fn mentions_mass_column(text: Str) -> Bool {
+  claim result == has_mass_kg(text)
+
+  text.lower_ascii().contains("mass_kg")
 }
 
 fn is_column_name(name: Str) -> Bool {

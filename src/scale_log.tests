@@ -115,7 +115,8 @@ test "whatever follows the header, each line is reported under its own number" (
   texts = log.lines()
   lines = parse(log) catch :other_header(line) {
     written = texts[line - 1].lower_ascii()
-    expect ["scale", "reading", "category", "mass_kg"].sum(name => written.count(name)) >= 3
+    expect written.contains("mass_kg")
+      or ["scale", "reading", "category"].sum(name => written.count(name)) >= 3
     return
   }
 
@@ -128,6 +129,9 @@ test "a later header is only a rejected line if it's the same, and otherwise ref
     "reading,scale,category,mass_kg",
     "scale,reading,category,mass_lb",
     "G1,2,M,80.0scale,reading,category,mass_kg",
+    "id,number,kind,Mass_KG",
+    "G1,2,M,80.0 mass_kg",
+    "MASS_KG,2,M,800.0",
   )
   expect parse("{header}G1,1,M,80.0\n\n{other}\n") fails BadLog.other_header(4)
 }
@@ -135,6 +139,15 @@ test "a later header is only a rejected line if it's the same, and otherwise ref
 test "a note that mentions the columns isn't a header" {
   log = "scale,reading,category,mass_kg,note\nscale,1,M,80.0,\"scale,reading,category\"\n"
   expect parse(log)[0].content == reading("SCALE", 1, :adult_male, 800)
+}
+
+test "a last line that may be cut short is only rejected, even if it mentions mass_kg" {
+  expect parse("note,mass_kg,category,reading,scale\nmass_kg checked,80.0,M,1,G1")[0].content
+    == :rejected(:cut_short)
+}
+
+test "a later header is missed if it has no mass_kg, and under three of the names" {
+  expect content_of("scale,number,category,mass_lb") == :rejected(:bad_number)
 }
 
 // A log of one weighing, with two of its columns swapped. Its cells can pass for one another.

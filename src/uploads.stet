@@ -184,7 +184,7 @@ fn lines_of(log: [u8]) -> List<Line> {
         code: "bad_log",
       )
       :other_header(line) => error.bad_request(
-        "line {line} has a header that differs from the first, so send each log by itself",
+        "line {line} seems to hold another log's header, so send each log by itself",
         code: "bad_log",
       )
       :too_many_readings => error.new(
