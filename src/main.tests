@@ -1020,3 +1020,40 @@ test "the all-adult mass is refused while a category with a share in the mix is"
     expect_adults_refused(50, "80.00", 1)
   })
 }
+
+fn expect_look_alikes(readings: Str, name: Str, other: Str) {
+  expect bad_log_message(header + readings)
+    == "scale {name} looks like scale {other}, so restore its name, or choose another if it's a "
+      + "different scale"
+}
+
+test "a spreadsheet's copy of a log, whose scale has lost or gained zeros, isn't counted again" {
+  with_server(() => {
+    a = upload_id(log_of("007", 1, 20, "80.0"))
+    for name in ["7", "0007"] { expect_look_alikes(log_of(name, 1, 20, "80.0"), name, "007") }
+    expect men_figures() == ["20", "80.00", "10", "null"]
+
+    expect withdraw(a) == (20, 0, 0)
+    expect tally_of(upload(log_of("7", 1, 20, "80.0"))) == (20, 0, 0)
+    expect_look_alikes("08,1,M,80.0\n8,2,M,80.0\n", "8", "08")
+    expect tally_of(upload("70,1,M,80.0\nG7,1,M,80.0\nG007,1,M,80.0\n")) == (3, 0, 0)
+  })
+}
+
+// The program wrote these before it refused look-alikes. They hold two uploads of readings 1 to 20,
+// all men at 80.0, from scale 007 and then from scale 7.
+const data_with_look_alikes = embed "../test/look_alikes/"
+
+test "look-alikes that were both counted stay, and can be added to, but not joined by a third" {
+  with_server(data_with_look_alikes, () => {
+    expect men_counted() == 40
+    sevens = anonymous().get("/uploads").text_at("uploads.0.id")
+    both = upload("007,21,M,80.0\n7,21,M,80.0\n")
+    expect both.status() == 201 and tally_of(both) == (2, 0, 0)
+    expect_look_alikes("07,22,M,80.0\n", "07", "007")
+
+    // Once a name has no weighings left, it can't come back.
+    expect withdraw(sevens) == (20, 0, 0) and withdraw(both.text_at("id")) == (2, 0, 0)
+    expect_look_alikes("7,22,M,80.0\n", "7", "007")
+  })
+}

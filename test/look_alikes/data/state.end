@@ -1,0 +1,2 @@
+
+3057192854 5302 6 2 2686

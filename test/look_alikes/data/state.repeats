@@ -1,0 +1,1 @@
+a±»vc¡*˜ÀÚÊ¼S@`¤_ÂP7€Ë[x÷ü¤nªz”$
