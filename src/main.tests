@@ -1057,3 +1057,56 @@ test "look-alikes that were both counted stay, and can be added to, but not join
     expect_look_alikes("7,22,M,80.0\n", "7", "007")
   })
 }
+
+// There are few names, so that look-alikes often meet. The last stem is too long for an Int.
+data Name { zeros: Few, stem: Few }
+data Named { name: Name, number: Few }
+
+// A step sends a log of two readings, and may then withdraw an upload.
+data NamedStep { log: [Named; 2], withdrawn: Few? }
+
+fn Name.text(self) -> Text {
+  "0".repeat(@zeros) + ["0", "7", "7G", "7" + "0".repeat(60)][@stem]
+}
+
+fn Name.looks_like(self, other: Name) -> Bool {
+  @stem != 2 and @stem == other.stem and @zeros != other.zeros
+}
+
+fn Named.is_valid(self) -> Bool { @number != 3 }
+
+fn Named.text(self) -> Text {
+  "{@name.text()},{@number},M,{if @is_valid() { "80.0" } else { "800.0" }}\n"
+}
+
+test "a log is refused just if it brings in a look-alike, so no weighing is counted under two" (
+  steps: [NamedStep; 10],
+) {
+  with_server(() => {
+    var standing = List<(Text, List<Named>)>()
+    for step in steps {
+      (counted, valid) = (standing.flat_map(it => it.1), step.log.filter(it => it.is_valid()))
+      brings_look_alike = valid.any(new => {
+        not counted.any(it => it.name == new.name)
+          and (counted + valid).any(it => it.name.looks_like(new.name))
+      })
+
+      readings = step.log[0].text() + step.log[1].text()
+      if brings_look_alike {
+        _ = bad_log_message(header + readings)
+      } else {
+        standing.push((upload_id(readings), valid))
+      }
+
+      if step.withdrawn is some(pick) and pick < standing.size {
+        _ = withdraw(standing.remove(pick).0)
+      }
+
+      weighings = standing.flat_map(it => it.1).map(it => {
+        (it.name.stem, if it.name.stem == 2 { it.name.zeros } else { 0 }, it.number)
+      })
+
+      expect men_counted() == Set.of(weighings).size
+    }
+  })
+}

@@ -15,6 +15,12 @@ const max_shown_bytes = 500
 // A scale's name, in upper case so that one scale can't count twice under two spellings.
 pub type Scale = Text where 1 <= it.size <= 64
 
+// Two names are *look-alikes* if they're all digits and differ only by zeros in front, as when a
+// spreadsheet saves 007 as 7. This is what such names share, and is none for any other name.
+pub fn bare_digits(scale: Str) -> Str? {
+  if scale.bytes.all(byte => byte.is_digit()) { scale.trim_start_chars("0") } else { none }
+}
+
 pub data Reading { scale: Scale, number: Int, category: Category, mass: Tenths }
   where category.is_plausible(mass)
 

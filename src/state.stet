@@ -51,12 +51,13 @@ pub fn Upload.may_become(self, later: Upload) -> Bool {
 pub data Weighing { category: Category, mass: Tenths, upload_id: Text }
   where category.is_plausible(mass)
 
-// `share` is an upload's id and a category's name.
-pub data WeighingIndexes { share: store.Index<(Text, Text)> }
+// `share` is an upload's id and a category's name. `digits` brings look-alike scales together.
+pub data WeighingIndexes { share: store.Index<(Text, Text)>, digits: store.Index<Text> }
 
 pub WeighingIndexes is store.Indexes<(Text, Int), Weighing> {
-  fn add_keys(edit self, _key: (Text, Int), weighing: Weighing) {
+  fn add_keys(edit self, key: (Text, Int), weighing: Weighing) {
     @share.add_amount((weighing.upload_id, weighing.category.name), weighing.mass)
+    if scale_log.bare_digits(key.0) is some(digits) { @digits.add(digits) }
   }
 }
 
@@ -226,5 +227,14 @@ pub State is saved_state.Stored {
     })
 
     tx.guard_rule("an upload's weighings are counted under it while it stands", are_counted)
+
+    // Older data may have look-alikes, which stay.
+    are_distinct = weighings.all_changes(before.weighings, ((scale, _), _, _) => {
+      digits = scale_log.bare_digits(scale) else return true
+      before.weighings.count_under(scale) > 0
+        or weighings.count_by(it => it.digits, digits) == weighings.count_under(scale)
+    })
+
+    tx.guard_rule("a new scale's name has no look-alike", are_distinct)
   }
 }

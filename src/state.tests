@@ -14,11 +14,11 @@ fn upload_of(tally: Tally) -> Upload {
 }
 
 // Adds an upload with one child of 30 kg, one rejected line and one repeat.
-fn add_upload(edit state: State, id: Str, number: Int) {
+fn add_upload(edit state: State, id: Str, number: Int, scale: scale_log.Scale = "G1") {
   state.uploads.insert(id, upload_of(Tally { counted: 1, repeated: 1, rejected: 1 }))
-  reading = Reading { scale: "G1", number, category: :child, mass: 300 }
-  state.duplicates.insert((id, 4), Duplicate { text: "G1,{number},C,30.0", reading })
-  state.weighings.insert(("G1", number), Weighing { category: :child, mass: 300, upload_id: id })
+  reading = Reading { scale, number, category: :child, mass: 300 }
+  state.duplicates.insert((id, 4), Duplicate { text: "{scale},{number},C,30.0", reading })
+  state.weighings.insert((scale, number), Weighing { category: :child, mass: 300, upload_id: id })
   state.rejections.insert((id, 3), Rejection { text: "?", reason: :malformed_line })
   state.samples.put("child", state.sample(:child).adding(300))
 }
@@ -77,6 +77,24 @@ test "an upload's weighings are counted under it while it stands" {
   misplaced = Weighing { category: :child, mass: 300, upload_id: "a" }
   expect rule_broken_by(state => state.weighings.put(("G1", 2), misplaced))
     == "an upload's weighings are counted under it while it stands"
+}
+
+// Returns the rule that's broken by adding an upload from each of the `added` scales.
+fn rule_broken_by_scales(known: [scale_log.Scale], added: [scale_log.Scale]) -> Text? {
+  var before = State {}
+  for scale in known { add_upload(edit before, "a{scale}", 1, scale) }
+  var after = copy before, tx = saved_state.fake_tx("ann", Moment.epoch())
+  for scale in added { add_upload(edit after, "b{scale}", 2, scale) }
+  saved_state.run_rules(before, after, edit tx)
+  tx.broken_rule.map(broken => "{broken}")
+}
+
+test "a new scale's name has no look-alike" {
+  rule = "a new scale's name has no look-alike"
+  expect rule_broken_by_scales(["007"], ["7"]) == rule
+  expect rule_broken_by_scales([], ["0", "00"]) == rule
+  expect rule_broken_by_scales(["007", "7"], ["07"]) == rule
+  expect rule_broken_by_scales(["007", "7", "0G"], ["007", "7", "70", "G", "G7"]) is none
 }
 
 // Withdraws an upload that `add_upload` made.
