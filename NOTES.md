@@ -29,6 +29,8 @@
 13. The all-adult mass is never below its mix's exact mean, and is less than a kilogram above it.
 14. The dashboard and `GET /adult-mass` always agree.
 15. In a file of valid logs joined together, no reading is ever read by another log's columns.
+16. Look-alike scale names never get a weighing counted twice, unless older data already has both.
+17. A refused upload or withdrawal changes nothing.
 
 ## Other rules
 - All standing uploads make up one survey, with one standard mass for each category, whatever their
@@ -43,6 +45,10 @@
   a share in it has no weighings.
 - A reading is known by its scale and number alone, whatever station it's uploaded under. Case and
   surrounding spaces in a scale's name don't matter, and nor do zeros before a number.
+- A rejected line, even one that's only rejected as cut short, never makes a look-alike of a name.
+  Names that are all zeros, such as 0 and 00, are look-alikes.
+- If older data has two look-alikes and all of one's weighings are withdrawn, that name is refused
+  from then on, as a new one would be.
 - If a scale and number come again with another category or mass, the first stands and the later
   one is rejected. The rest of its log is counted.
 - When a weighing's upload is withdrawn, the next standing line with its scale and number takes its

@@ -64,6 +64,13 @@ is that scale's number for the weighing. `mass_kg` always has one decimal, as in
 | child | C | 5.0 to 100.0 kg |
 | carry_on_bag | B | 0.1 to 30.0 kg |
 
+**A log that's sent under a new scale name is counted again,** unless the names are *look-alikes*:
+both all digits, and different only by zeros in front, as when a spreadsheet saves `007` as `7`. A
+log is refused whole, with 400 `bad_log`, if a valid reading in it has a name with no counted
+weighing, while a look-alike has one or is on another of its valid readings. Restore the name, or
+choose another if it's a different scale. Look-alikes that were both counted before this program
+refused them stay counted, and both can still be used.
+
 **Logs may be joined in one file only if each ends with a line break,** and all have the same
 columns. Each later header is then listed as a rejected line. The file is refused whole, with 400
 `bad_log`, if any other line seems to hold a header. That's a line with three of the four column
@@ -140,11 +147,13 @@ The proofs begin once a request has been taken apart, and end before its reply i
 don't say that a valid upload or withdrawal goes on to be saved, or that a withdrawal is given the
 upload, lead and reason that its request named. Those are only tested. Nor do they rule out a panic.
 
-**Checked as it runs:** a stored weighing is plausible for its category, and each upload's numbers
-of counted and rejected readings match the rows that are saved under it.
+**Checked as it runs:** a stored weighing is plausible for its category, each upload's numbers of
+counted and rejected readings match the rows that are saved under it, and no scale gets its first
+counted weighing while a look-alike has one.
 
 **Only tested:**
 - That any series of uploads and withdrawals leaves what the standing uploads alone would give.
+- Which names are look-alikes, and that just the logs which bring one in are refused for it.
 - The form's other fields, the 4 MiB limit, `male_percent`, and which tokens are a lead's.
 - An upload's means, and a withdrawal's reason, status and three numbers.
 - The JSON, the CSV, the pages and the live events. That includes that the dashboard and

@@ -1040,6 +1040,15 @@ test "a spreadsheet's copy of a log, whose scale has lost or gained zeros, isn't
   })
 }
 
+test "when leads upload look-alikes at once, only one is counted" {
+  with_server(() => {
+    names = ["7", "07", "007"]
+    replies = simulate(only: [], () => tasks.map(names, name => upload(log_of(name, 1, 2, "80.0"))))
+    expect replies.map(reply => reply.status()).sorted() == [201, 400, 400]
+    expect men_counted() == 2 and uploads_recorded() == 1
+  })
+}
+
 // The program wrote these before it refused look-alikes. They hold two uploads of readings 1 to 20,
 // all men at 80.0, from scale 007 and then from scale 7.
 const data_with_look_alikes = embed "../test/look_alikes/"

@@ -7,6 +7,7 @@ import unicode
 import server/http { Anyone, Created, Reply, Request, Response, SignedIn }
 import server/verbs { Verbs }
 import ./counting
+import ./look_alikes { LookAlikes }
 import ./sample { SampleFull }
 import ./scale_log { Line, Reason }
 import ./state { database, RouteType, Season, Share, Source, State, Station, Upload, Why }
@@ -155,6 +156,8 @@ fn add(lead: SignedIn<Text>, request: Request, form: multipart.Form) -> Response
   lines = request.compute(() => lines_of(log.content))
 
   database.write(request, lead, (state, tx) => {
+    if look_alikes.find(state, lines) is some(names) { return look_alike_refusal(names) }
+
     id = tx.new_id()
     tally = counting.count_lines(edit state, id, lines) catch SampleFull(_) { fail survey_full() }
 
@@ -163,6 +166,15 @@ fn add(lead: SignedIn<Text>, request: Request, form: multipart.Form) -> Response
     state.uploads.insert(id, upload)
     Created(summary_of(id, upload)).respond()
   })
+}
+
+data BadLogReply is Json { error: Text, message: Text }
+
+// This is a response because an error's message can't have text from the log in it.
+fn look_alike_refusal(names: LookAlikes) -> Response {
+  message = "scale {names.name} looks like scale {names.other}, so restore its name, or choose "
+    + "another if it's a different scale"
+  http.json(400, json.encode(BadLogReply { error: "bad_log", message }))
 }
 
 fn survey_full() -> error.Error {

@@ -125,6 +125,14 @@ def count_listed_rejections(upload_id):
     return count
 
 
+def check_look_alikes():
+    """Each line has a scale of its own, with the longest name that can have a look-alike."""
+    lines = [f"{scale:064},1,M,80.0,{PADDING}\n" for scale in range(MAX_READINGS)]
+    assert upload(HEADER + "".join(lines[1:]) + "1,1,M,80.0,\n") == "bad_log"
+    assert upload(HEADER + "".join(lines)) == (MAX_READINGS, 0, 0)
+    assert withdraw(newest_id())[0] == (MAX_READINGS, 0, 0)
+
+
 def check_withdrawals(masses, rng):
     """Brings the survey to 500,000 weighings, and adds those that stay counted to `masses`."""
     while sum(map(len, masses.values())) < 500_000 - MAX_READINGS:
@@ -160,9 +168,12 @@ def main():
             tallies = sorted(pool.map(upload, logs + logs))
         assert tallies == [(0, MAX_READINGS, 0)] * 3 + [(MAX_READINGS, 0, 0)] * 3, tallies
 
+        check_look_alikes()
+
         # These are the costliest files to parse.
         assert upload(HEADER + "\n" * 4_190_000) == (0, 0, 0)
         assert upload(HEADER + "," * 4_190_000) == (0, 0, 1)
+        assert upload(HEADER + "mass_kg" * 598_000) == "bad_log"
         assert upload(HEADER + "x\n" * 2_095_000) == "too_many_readings"
         assert upload(HEADER + ("," * 208 + "\n") * MAX_READINGS) == (0, 0, MAX_READINGS)
 
