@@ -1119,3 +1119,31 @@ test "a log is refused just if it brings in a look-alike, so no weighing is coun
     }
   })
 }
+
+// Returns the refusal's message.
+fn query_refusal(target: Str) -> Text {
+  refusal = anonymous().get(target)
+  expect refusal.status() == 400
+  refusal.text_at("message")
+}
+
+test "a figure isn't given for a query that it doesn't answer" {
+  with_server(() => {
+    _ = upload(weighed(30, "M", "88.1") + weighed(30, "F", "70.1"))
+    for (target, name) in [
+      ("/adult-mass?male-percent=50", "male-percent"),
+      ("/adult-mass?female_percent=50", "female_percent"),
+      ("/adult-mass?male_percent=50&season=summer", "season"),
+      ("/categories/adult_male/standard-mass?season=summer", "season"),
+      ("/categories?route_type=charter", "route_type"),
+      ("/categories.csv?male_percent=50", "male_percent"),
+    ] {
+      expect query_refusal(target) == "{name}: isn't a parameter of this route"
+    }
+
+    expect adult_mass_at(50).int_at("standard_mass_kg") == 80
+    expect anonymous().get("/adult-mass").int_at("standard_mass_kg") == 85
+    expect anonymous().get("/?season=summer").body == anonymous().get("/").body
+    expect anonymous().get("/uploads?season=summer").int_at("uploads.size") == 1
+  })
+}
