@@ -1147,3 +1147,38 @@ test "a figure isn't given for a query that it doesn't answer" {
     expect anonymous().get("/uploads?season=summer").int_at("uploads.size") == 1
   })
 }
+
+// A parameter's name is made of two pieces, which are often just male_percent.
+type Piece = Int where 0 <= it <= 5
+data Parameter { start: Piece, end: Piece, has_value: Bool }
+
+fn Parameter.name(self) -> Text {
+  ["male_", "male%5F", "Male_", "male-", "+male_", "%C3%A5;"][@start]
+    + ["percent", "perc%65nt", "percent%20", "percent[]", "percents", ""][@end]
+}
+
+fn Parameter.text(self) -> Text {
+  if @has_value { "{@name()}=50" } else { @name() }
+}
+
+test "whatever the query, a figure is given only if all of it was understood" (
+  queries: [(Parameter, Parameter?); 8],
+) {
+  with_server(() => {
+    _ = upload(weighed(30, "M", "88.1") + weighed(30, "F", "70.1"))
+    for (first, second) in queries {
+      query = "{first.text()}&{second.map(it => it.text()) else ""}"
+      name = first.name().replace("+", " ").percent_decode() else panic("its escapes are valid")
+      for path in ["/categories", "/categories.csv", "/categories/adult_male/standard-mass"] {
+        expect query_refusal("{path}?{query}").bytes.starts_with(name)
+      }
+
+      reply = anonymous().get("/adult-mass?{query}")
+      if name == "male_percent".bytes and first.has_value and second is none {
+        expect reply.body == adult_mass_at(50).body
+      } else {
+        expect reply.status() == 400
+      }
+    }
+  })
+}
