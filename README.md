@@ -36,6 +36,9 @@ The live dashboard and its upload form are at http://127.0.0.1:8080. Or, from a 
 `station` is an airport's code, `season` is summer or winter, and `route_type` is domestic,
 regional, intercontinental or charter.
 
+The figures are always the whole survey's. So the three routes under `/categories`, and
+`/adult-mass`, answer 400 to any query parameter but `male_percent` on `/adult-mass`, and name it.
+
 ## One mass for all adults
 `GET /adult-mass` is for a load sheet that only knows that a passenger is an adult. `male_percent`
 is a whole number from 0 to 100, and is 80 if it's left out. Any other value, or an empty one, gets
@@ -154,7 +157,7 @@ counted weighing while a look-alike has one.
 **Only tested:**
 - That any series of uploads and withdrawals leaves what the standing uploads alone would give.
 - Which names are look-alikes, and that just the logs which bring one in are refused for it.
-- The form's other fields, the 4 MiB limit, `male_percent`, and which tokens are a lead's.
+- The form's other fields, the 4 MiB limit, query parameters, and which tokens are a lead's.
 - An upload's means, and a withdrawal's reason, status and three numbers.
 - The JSON, the CSV, the pages and the live events. That includes that the dashboard and
   `/adult-mass` agree, though one function gives both their figures.

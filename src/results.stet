@@ -2,6 +2,7 @@
 import csv
 import error
 import json { Json }
+import url
 import server/http { Anyone, Request }
 import server/sheets
 import server/verbs { Verbs }
@@ -16,6 +17,16 @@ pub fn add_routes(edit router: http.Router<Text>) {
   router.read("GET /categories.csv", download)
   router.read("GET /categories/:name/standard-mass", show_standard_mass)
   router.read("GET /adult-mass", show_adult_mass)
+}
+
+// A parameter that was ignored would get a figure that its caller didn't ask for.
+fn refuse_unknown_parameters(request: Request, known: [Str] = []) {
+  query = request.target().cut('?').1 else return
+  for parameter in url.parse_query(query) {
+    if not known.has(parameter.name) {
+      fail error.with_field(error.bad_request("isn't a parameter of this route"), parameter.name)
+    }
+  }
 }
 
 pub data Figures {
@@ -74,10 +85,12 @@ pub fn all_figures(state: State) -> List<Figures> {
 data Categories is Json { categories: List<Figures> }
 
 fn list(_: Anyone, request: Request) -> Categories {
+  refuse_unknown_parameters(request)
   Categories { categories: database.read(request, state => all_figures(state)) }
 }
 
 fn download(_: Anyone, request: Request) -> http.Response {
+  refuse_unknown_parameters(request)
   var sheet = csv.Writer.for_people(',')
   sheet.write_header<Figures>()
   for figures in database.read(request, state => all_figures(state)) {
@@ -93,6 +106,7 @@ data Refusal is Json { error: Text, message: Text, still_needed: Int }
 fn show_standard_mass(_: Anyone, request: Request, name: Str) -> http.Response {
   claim before mass_reply(_, category) { category.name == name }
 
+  refuse_unknown_parameters(request)
   category = error.found(Category.from_name(name))
   database.read(request, state => mass_reply(state, category))
 }
@@ -158,6 +172,7 @@ AdultRefusal is Json { writes_null = true }
 fn show_adult_mass(_: Anyone, request: Request, wanted: WantedMix) -> http.Response {
   claim before adult_figures(_, male_percent) { male_percent == wanted.male_percent }
 
+  refuse_unknown_parameters(request, known: ["male_percent"])
   database.read(request, state => adult_reply(adult_figures(state, wanted.male_percent)))
 }
 
