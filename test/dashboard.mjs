@@ -313,6 +313,19 @@ const scenes = {
     await withdraw(await openNewestReport(watcher), "Faulty");
     await becomes(adults, ["86.00 kg", "86 kg", "80.00 kg", "80 kg"]);
   },
+
+  async "a double click on Upload records one upload, and a later click records another"(lead) {
+    const newest = async () => (await (await fetch(new URL("/uploads", lead.href))).json()).uploads;
+    const [before] = await newest();
+    const log = header + "D1,1,C,30.0\n";
+    await Promise.all([submit(lead, log), submit(lead, log)]);
+    assert.deepEqual(messages(lead), ["gate.csv: 1 counted, 0 counted before, 0 rejected."]);
+    assert.equal((await newest())[1].id, before.id);
+
+    await submit(lead, log);
+    assert.deepEqual(messages(lead), ["gate.csv: 0 counted, 1 counted before, 0 rejected."]);
+    assert.equal((await newest())[2].id, before.id);
+  },
 };
 
 await start();
