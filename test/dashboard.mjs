@@ -314,6 +314,44 @@ const scenes = {
     await becomes(adults, ["86.00 kg", "86 kg", "80.00 kg", "80 kg"]);
   },
 
+  async "each form sends one request at a time, and works again however that ends"(lead) {
+    const endings = {
+      answered: response => response,
+      "wrong token": () => new Response("", { status: 401 }),
+      busy: () => Response.json({ message: "it can't be done now" }, { status: 503 }),
+      "not JSON": () => new Response("Bad gateway", { status: 502 }),
+      "no answer": () => Promise.reject(new TypeError("lost")),
+    };
+
+    await submit(lead, header + man(1));
+    await becomes(() => menCounted(lead), 31);
+    const report = await openNewestReport(lead);
+
+    // Neither changes the survey, so the withdrawal's form stays on its page.
+    const forms = [[lead, () => submit(lead, "no header")], [report, () => withdraw(report, " ")]];
+    for (const [tab, press] of forms) {
+      for (const [ending, end] of [...Object.entries(endings), ["at last", endings.answered]]) {
+        let release, requests = 0;
+        const released = new Promise(resolve => (release = resolve));
+        tab.deliver = async response => {
+          if (!new URL(response.url).pathname.startsWith("/uploads")) return response;
+          requests += 1;
+          await released;
+          return end(response);
+        };
+
+        const presses = [press(), press()];
+        await becomes(() => requests > 0, true);
+        presses.push(press());
+        release();
+        await Promise.all(presses);
+        assert.deepEqual([tab.href, ending, requests], [tab.href, ending, 1]);
+      }
+
+      tab.deliver = response => response;
+    }
+  },
+
   async "a double click on Upload records one upload, and a later click records another"(lead) {
     const newest = async () => (await (await fetch(new URL("/uploads", lead.href))).json()).uploads;
     const [before] = await newest();
