@@ -71,5 +71,7 @@
 - A header may have up to 1,000 columns.
 - A log with a bad header, a bad form or too many readings is refused whole, and isn't recorded.
 - A form is bad if it has anything besides its three fields and one file, as that could be a log.
+- While a page is sending an upload or a withdrawal, pressing its button again does nothing. After
+  any answer or failure, the form works again.
 - A dashboard that loses its server, or hears nothing from it for 45 seconds, says that its figures
   may be out of date, and keeps trying. One in a hidden tab rests, and catches up when it's shown.

@@ -82,8 +82,14 @@ async function upload() {
     `${reply.rejected} rejected.`;
 }
 
+// A second click would record the same log again, and its answer would replace the first one's.
+let isSending = false;
+
 form.addEventListener("submit", async event => {
   event.preventDefault();
+  if (isSending) return;
+  isSending = true;
   outcome.textContent = "Uploading…";
   outcome.textContent = await upload().catch(() => "No answer came. It's safe to send it again.");
+  isSending = false;
 });
