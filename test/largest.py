@@ -3,18 +3,13 @@
 against Python's own statistics. Then it withdraws the largest uploads from a large survey."""
 import json
 import math
-import os
 import random
 import statistics
-import subprocess
-import time
-import urllib.error
-import urllib.request
 from concurrent.futures import ThreadPoolExecutor
 from fractions import Fraction
 
-URL = os.environ["URL"]
-TOKEN = "a-long-token-for-ann"
+from survey import get, newest_id, start, upload, withdraw
+
 MAX_READINGS = 20_000
 HEADER = "scale,reading,category,mass_kg,note\n"
 PADDING = "n" * 120  # With the longest scale name, this brings a log close to the 4 MiB allowed.
@@ -26,56 +21,6 @@ CATEGORIES = {
     "child": ("C", 330, 50),
     "carry_on_bag": ("B", 70, 45),
 }
-
-
-def start():
-    settings = {**os.environ, "LEAD_TOKENS": f"ann:{TOKEN}"}
-    server = subprocess.Popen([os.environ["PROGRAM"]], env=settings, stdout=subprocess.PIPE)
-    assert server.stdout.readline(), "the server didn't start"
-    return server
-
-
-def get(path):
-    with urllib.request.urlopen(URL + path, timeout=60) as response:
-        return response.read().decode()
-
-
-def upload(log):
-    """Returns how many readings were counted, repeated and rejected, or else the error's code."""
-    part = '--edge\r\ncontent-disposition: form-data; name="{}"{}\r\n\r\n{}\r\n'
-    fields = {"station": "OSL", "season": "winter", "route_type": "domestic"}
-    body = "".join(part.format(name, "", value) for name, value in fields.items())
-    body += part.format("log", '; filename="gate.csv"', log) + "--edge--\r\n"
-    headers = {
-        "authorization": f"Bearer {TOKEN}",
-        "content-type": "multipart/form-data; boundary=edge",
-    }
-    request = urllib.request.Request(URL + "/uploads", body.encode(), headers)
-    began = time.monotonic()
-    try:
-        with urllib.request.urlopen(request, timeout=60) as response:
-            reply = json.load(response)
-    except urllib.error.HTTPError as refusal:
-        return json.load(refusal)["error"]
-    print(f"{len(body):,} bytes took {time.monotonic() - began:.2f} s")
-    return reply["counted"], reply["repeated"], reply["rejected"]
-
-
-def newest_id():
-    return json.loads(get("/uploads"))["uploads"][0]["id"]
-
-
-def withdraw(upload_id):
-    """Returns how many weighings were removed, kept and added, and the seconds that it took."""
-    headers = {"authorization": f"Bearer {TOKEN}", "content-type": "application/json"}
-    path = f"/uploads/{upload_id}/withdrawal"
-    request = urllib.request.Request(URL + path, b'{"reason": "Faulty scale"}', headers)
-    began = time.monotonic()
-    with urllib.request.urlopen(request, timeout=90) as response:
-        reply = json.load(response)
-    seconds = time.monotonic() - began
-    print(f"a withdrawal took {seconds:.2f} s")
-    return (reply["removed"], reply["kept"], reply["added"]), seconds
 
 
 def draw_log(scale, masses, rng):
