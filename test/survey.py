@@ -53,7 +53,7 @@ def withdraw(upload_id):
     path = f"/uploads/{upload_id}/withdrawal"
     request = urllib.request.Request(URL + path, b'{"reason": "Faulty scale"}', headers)
     began = time.monotonic()
-    with urllib.request.urlopen(request, timeout=90) as response:
+    with urllib.request.urlopen(request, timeout=1_800) as response:
         reply = json.load(response)
     seconds = time.monotonic() - began
     print(f"a withdrawal took {seconds:.2f} s")

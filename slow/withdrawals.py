@@ -1,0 +1,85 @@
+#!/usr/bin/env python3
+"""Withdraws a bad upload whose numbers have since been sent millions of times. This takes minutes,
+so the gate doesn't run it. Run it after `stet build`, with the scenes' names to run only some."""
+import json
+import os
+import sys
+import tempfile
+import time
+from concurrent.futures import ThreadPoolExecutor
+from pathlib import Path
+
+ROOT = Path(__file__).resolve().parent.parent
+os.environ.setdefault("PROGRAM", str(ROOT / "tmp" / "main"))
+os.environ.setdefault("PORT", "8080")
+os.environ["URL"] = f"http://127.0.0.1:{os.environ['PORT']}"
+sys.path.insert(0, str(ROOT / "test"))
+
+from survey import get, newest_id, start, upload, withdraw
+
+HEADER = "scale,reading,category,mass_kg\n"
+EFFECT = (20_000, 0, 19_710)
+
+
+def log_of(count, mass):
+    return HEADER + "".join(f"G1,{number},M,{mass}\n" for number in range(1, count + 1))
+
+
+def send_growing_logs(count, step):
+    """Sends a log in pounds, whose id it returns, and then the scale's whole log as it grows."""
+    assert upload(log_of(20_000, "176.0")) == (20_000, 0, 0)
+    in_pounds = newest_id()
+    for day in range(1, count + 1):
+        assert upload(log_of(step * day, "80.0")) == (0, 0, step * day)
+    return in_pounds
+
+
+def mens_mass():
+    return json.loads(get("/categories/adult_male/standard-mass"))["standard_mass_kg"]
+
+
+def women_counted():
+    return json.loads(get("/categories"))["categories"][1]["count"]
+
+
+def send_woman(number):
+    """Returns whether she was counted. The only other answer that's allowed is 503."""
+    outcome = upload(f"{HEADER}Z,{number},F,70.0\n")
+    assert outcome in [(1, 0, 0), "unavailable"], outcome
+    return outcome == (1, 0, 0)
+
+
+def alone(server):
+    in_pounds = send_growing_logs(730, 27)
+    assert withdraw(in_pounds)[0] == EFFECT and mens_mass() == 80
+
+
+def beside_an_upload(server):
+    in_pounds = send_growing_logs(365, 54)
+    with ThreadPoolExecutor() as pool:
+        withdrawal = pool.submit(withdraw, in_pounds)
+        time.sleep(0.5)
+        is_counted = send_woman(1)
+        assert withdrawal.result()[0] == EFFECT
+    assert mens_mass() == 80 and women_counted() == is_counted
+
+
+class Server:
+    def __enter__(self):
+        self.process = start()
+        return self
+
+    def __exit__(self, *_):
+        self.process.kill()
+        self.process.wait()
+
+
+def main():
+    scenes = {scene.__name__: scene for scene in [alone, beside_an_upload]}
+    for name in sys.argv[1:] or scenes:
+        with tempfile.TemporaryDirectory() as os.environ["DATA"], Server() as server:
+            scenes[name](server)
+        print(f"{name} passed")
+
+
+main()
