@@ -3,6 +3,7 @@
 so the gate doesn't run it. Run it after `stet build`, with the scenes' names to run only some."""
 import json
 import os
+import random
 import sys
 import tempfile
 import time
@@ -64,6 +65,33 @@ def beside_an_upload(server):
     assert mens_mass() == 80 and women_counted() == is_counted
 
 
+def beside_everything(server):
+    """Uploads, reads and another withdrawal arrive at random, and the store has upkeep to do."""
+    assert upload(f"{HEADER}Y,1,C,30.0\n") == (1, 0, 0)
+    child = newest_id()
+    in_pounds = send_growing_logs(730, 27)
+
+    # A store of this size puts off its upkeep until after it has started.
+    server.restart()
+
+    with ThreadPoolExecutor(64) as pool:
+        withdrawal = pool.submit(withdraw, in_pounds, idempotency_key="a-key-for-the-withdrawal")
+        second = pool.submit(lambda: time.sleep(random.uniform(0, 5)) or withdraw(child))
+        uploads = []
+        while not withdrawal.done():
+            uploads.append(pool.submit(send_woman, len(uploads) + 1))
+            began = time.monotonic()
+            assert mens_mass() in [176, 80] and time.monotonic() - began < 5
+            time.sleep(random.uniform(0, 2))
+
+        assert withdrawal.result()[0] == EFFECT and second.result()[0] == (1, 0, 0)
+        women = sum(each.result() for each in uploads)
+
+    server.restart()
+    assert mens_mass() == 80 and women_counted() == women
+    assert withdraw(in_pounds, idempotency_key="a-key-for-the-withdrawal")[0] == EFFECT
+
+
 class Server:
     def __enter__(self):
         self.process = start()
@@ -73,9 +101,13 @@ class Server:
         self.process.kill()
         self.process.wait()
 
+    def restart(self):
+        self.__exit__()
+        self.__enter__()
+
 
 def main():
-    scenes = {scene.__name__: scene for scene in [alone, beside_an_upload]}
+    scenes = {scene.__name__: scene for scene in [alone, beside_an_upload, beside_everything]}
     for name in sys.argv[1:] or scenes:
         with tempfile.TemporaryDirectory() as os.environ["DATA"], Server() as server:
             scenes[name](server)

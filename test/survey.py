@@ -47,9 +47,11 @@ def newest_id():
     return json.loads(get("/uploads"))["uploads"][0]["id"]
 
 
-def withdraw(upload_id):
+def withdraw(upload_id, idempotency_key=None):
     """Returns how many weighings were removed, kept and added, and the seconds that it took."""
     headers = {"authorization": f"Bearer {TOKEN}", "content-type": "application/json"}
+    if idempotency_key:
+        headers["idempotency-key"] = idempotency_key
     path = f"/uploads/{upload_id}/withdrawal"
     request = urllib.request.Request(URL + path, b'{"reason": "Faulty scale"}', headers)
     began = time.monotonic()
