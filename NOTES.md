@@ -31,6 +31,8 @@
 15. In a file of valid logs joined together, no reading is ever read by another log's columns.
 16. Look-alike scale names never get a weighing counted twice, unless older data already has both.
 17. A refused upload or withdrawal changes nothing.
+18. A withdrawal is never refused for the time that it takes, or because an upload arrives. Reading
+    goes on meanwhile.
 
 ## Other rules
 - All standing uploads make up one survey, with one standard mass for each category, whatever their
@@ -53,6 +55,8 @@
   one is rejected. The rest of its log is counted.
 - When a weighing's upload is withdrawn, the next standing line with its scale and number takes its
   place. So the weighing is only `kept` if that line agrees with it, even if a later one does.
+- Stopping the server cuts short a withdrawal that needs over about 8 more seconds. Its caller gets
+  504 or no answer, and should send it again, which gets 409 if it was saved after all.
 - A withdrawal's reason is trimmed of any Unicode white space, and its characters are code points.
   A bad reason gets 400 even if the upload is unknown or already withdrawn.
 - A rejected line doesn't use up its number, so a corrected log is counted. The line stays on its

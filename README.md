@@ -104,8 +104,19 @@ rejected lines weren't kept in full, so those stay as recorded and are never jud
 withdraw an upload that such a log repeated or clashed with, **send that log again** to have its
 readings counted.
 
-Withdrawing 20,000 readings from a survey of 500,000 weighings takes under a second. Each other
-upload with all the same numbers adds about a quarter of a second, during which uploads wait.
+**A withdrawal takes as long as it needs,** and goes on if its caller hangs up. Withdrawing 20,000
+readings from a survey of 500,000 weighings takes under a second. Later lines with the same scale
+and numbers add to that: expect half a minute for 3.6 million, and two to four minutes for 7.2
+million, as when a growing log was sent 730 times. It takes about twice as long if the store's own
+upkeep makes it begin again. Reading goes on meanwhile, with the figures from before, and other
+withdrawals wait. An upload waits for up to 20 seconds, and then gets 503 with nothing saved.
+
+**Lack of memory can still refuse a withdrawal,** usually with 507 `over_memory`, and nothing is
+then changed. The data and the work have to fit in three quarters of `STET_MEMORY`, which is the
+machine's memory unless it's set. The work takes about 200 bytes for each of those later lines, or
+1.2 KB if they're 200 characters long, so the 7.2 million need a limit of about 3.5 GB. Restart the
+server with a higher limit, as in `STET_MEMORY=8G`, and withdraw again. If there's no more memory to
+give, first withdraw the later copies of the log, newest first, and send the newest again afterward.
 
 ## What's checked
 **Proved,** taking the store and the csv library to work as they say:
@@ -162,10 +173,12 @@ counted weighing while a look-alike has one.
 - The JSON, the CSV, the pages and the live events. That includes that the dashboard and
   `/adult-mass` agree, though one function gives both their figures.
 - Older data, uploads and withdrawals at the same time, and crashes and disk faults.
+- That a refused upload or withdrawal changes nothing, and that no withdrawal is refused for its
+  time or for an upload. The longest take minutes, so run `slow/withdrawals.py` for those by hand.
 
 src/dashboard.js and src/report.js, which send the forms and refresh the pages, are tested against
 the built server in a small stand-in for a browser. That needs Node, and test/dashboard.sh is
 skipped without it.
 
 **Not tested:** the pages in a real browser, and the 409 for a category that has reached 100 million
-weighings.
+weighings. A withdrawal that runs out of memory was only tried by hand.

@@ -1,6 +1,7 @@
 // Derives an airline's standard passenger masses from its survey's scale logs.
 
 import cores
+import semaphore
 import settings
 import system
 import server/auth
@@ -10,6 +11,7 @@ import server/saved_state
 import ./dashboard
 import ./results
 import ./state { database }
+import ./turns { Turn }
 import ./uploads
 
 fn add_routes(edit router: http.Router<Text>) {
@@ -36,7 +38,7 @@ fn main() {
 
   // Check the settings first, since opening the data may upgrade it, and that can't be undone.
   http_config.validate(host)
-  with saved_state.Store = database.open(store_options) {
+  with saved_state.Store = database.open(store_options), Turn = semaphore.Semaphore.new(1) {
     cores.each(config.core_count(port), _ => {
       http.serve(
         host,

@@ -863,6 +863,40 @@ test "whatever fails, a withdrawal is saved whole or not at all" {
   })
 }
 
+// Computing takes no time here, so a slow disk stands in for a long withdrawal. slow/withdrawals.py
+// has real ones.
+test "however long withdrawals take, none is refused, and an upload waits or saves nothing" {
+  with_server(() => {
+    ids = List.filled_by(3, at => upload_id(men(at, at)))
+    scenarios.set_disk_fault(:slow(each(5s, 25s, 2m)))
+    patient = lead("ann").with_timeout(1h)
+    (replies, _) = tasks.all(
+      () => tasks.map_index(6, i => {
+        scenarios.wait(1s * i)
+        if i % 2 == 0 { return withdraw_as(patient, ids[i / 2]) }
+        upload_file(patient, header + men(10 + i, 10 + i))
+      }),
+      () => {
+        scenarios.wait(10m)
+        scenarios.set_disk_fault(:ok)
+      },
+    )
+
+    power_loss()
+    start([])
+    for i, reply in replies {
+      if i % 2 == 0 {
+        expect effect_of(reply) == (1, 0, 0)
+      } else {
+        expect reply.status() is 201 | 503
+      }
+    }
+
+    saved = replies.count(reply => reply.status() == 201)
+    expect men_counted() == saved and uploads_recorded() == 3 + saved
+  })
+}
+
 // The program wrote these before it had withdrawals. They hold three uploads of men on scale G1:
 // readings 1 to 30 at 80.0, then 21 to 40 at 80.0, and then reading 1 at 90.0.
 const older_data = embed "../test/older/"

@@ -11,6 +11,7 @@ import ./look_alikes { LookAlikes }
 import ./sample { SampleFull }
 import ./scale_log { Line, Reason }
 import ./state { database, RouteType, Season, Share, Source, State, Station, Upload, Why }
+import ./turns
 import ./withdrawal { Effect, Refusal }
 
 const max_log_bytes = 4 << 20
@@ -27,8 +28,8 @@ pub fn add_routes(edit router: http.Router<Text>) {
   })
 
   // A withdrawal is one change, and has work to do for every upload that has the same numbers.
-  router.with(http.Options { cpu: 60s, memory: system.no_limit }, group => {
-    group.write("POST /uploads/:id/withdrawal", withdraw)
+  router.with(http.Options { time_limit: forever, memory: system.no_limit }, unlimited => {
+    unlimited.any_cpu(group => group.write("POST /uploads/:id/withdrawal", withdraw))
   })
 }
 
@@ -155,6 +156,7 @@ fn add(lead: SignedIn<Text>, request: Request, form: multipart.Form) -> Response
   file_name = log.header.client_file_name.first_bytes(max_file_name_bytes)
   lines = request.compute(() => lines_of(log.content))
 
+  turns.wait_for_withdrawals()
   database.write(request, lead, (state, tx) => {
     if look_alikes.find(state, lines) is some(names) { return look_alike_refusal(names) }
 
@@ -215,7 +217,7 @@ fn withdraw(lead: SignedIn<Text>, request: Request, id: Str, body: NewWithdrawal
   reason = Why.of(unicode.trim(body.reason))
     else fail error.bad_request("reason must have 1 to 500 characters")
 
-  database.write(request, lead, (state, tx) => {
+  turns.write_alone(() => database.write(request, lead, (state, tx) => {
     effect = withdrawal.withdraw(edit state, id, tx.user_id, tx.now, reason) catch problem {
       fail match problem {
         Refusal(:unknown_upload) => error.not_found()
@@ -228,5 +230,5 @@ fn withdraw(lead: SignedIn<Text>, request: Request, id: Str, body: NewWithdrawal
     Effect { removed, kept, added } = effect
     upload = state.uploads.get(id) else panic("an upload is never removed")
     http.json_of(200, Receipt { upload: summary_of(id, upload), removed, kept, added })
-  })
+  }))
 }
