@@ -1,11 +1,5 @@
 # Notes
 
-## Open questions
-- **Should the all-adult mass be refused while the men's or the women's mass is?** Its ticket says
-  only that the answer is 200, but that would publish a mass from a sample that's too small, against
-  rule 1. So for now it's refused, with 409, whenever a category that has a share in the mix is. A
-  looser test of the mix's own error could publish some mixes sooner, but SPEC.md has none.
-
 ## Rules that must always hold
 1. No standard mass is published from a sample too small for 1% error at 95% confidence. A refusal
    says how many more weighings are needed. That includes the all-adult mass, which needs a large
