@@ -7,18 +7,18 @@ import ./state { State }
 pub data LookAlikes { name: Text, other: Text }
 
 pub fn find(state: State, lines: [Line]) -> LookAlikes? {
-  var new_names = Map<Text, Text>()  // by their bare digits
+  var seen = Set<Text>(), new_names = Map<Text, Text>()  // The new ones are by their bare digits.
   for line in lines {
     :reading(reading) = line.content else continue
     name = reading.scale
     digits = scale_log.bare_digits(name) else continue
-    if state.weighings.count_under(name) > 0 { continue }
+    if not seen.add(name) or state.weighings.count_under(name) > 0 { continue }
 
     counted = state.weighings.all_with_key(it => it.digits, digits).limit(1).keys()
     if counted is [(other, _)] { return LookAlikes { name, other } }
 
-    other = new_names.get_or_insert(digits, name)
-    if other != name { return LookAlikes { name, other } }
+    if new_names.get(digits) is some(other) { return LookAlikes { name, other } }
+    new_names[digits] = name
   }
 
   none

@@ -228,8 +228,15 @@ pub State is saved_state.Stored {
 
     tx.guard_rule("an upload's weighings are counted under it while it stands", are_counted)
 
+    // Counting is slow beside many edits, so it's done once for each scale and not for each row.
+    var scales = Set<Text>()
+    _ = weighings.all_changes(before.weighings, ((scale, _), _, _) => {
+      scales.add(scale)
+      true
+    })
+
     // Older data may have look-alikes, which stay.
-    are_distinct = weighings.all_changes(before.weighings, ((scale, _), _, _) => {
+    are_distinct = scales.all(scale => {
       digits = scale_log.bare_digits(scale) else return true
       before.weighings.count_under(scale) > 0
         or weighings.count_by(it => it.digits, digits) == weighings.count_under(scale)
