@@ -56,8 +56,9 @@
 - A rejected line doesn't use up its number, so a corrected log is counted. The line stays on its
   upload's list, and is listed again under each upload that has it. Only a line that was rejected as
   `number_taken` can leave a list, when a withdrawal has it judged again.
-- A line that can't be read is rejected by itself, and the rest of its log is counted. That includes
-  a mass with no decimal, which might be in tenths or cut short. A cell can't have a line break.
+- A line that can't be read is rejected by itself, and the rest of its log is counted, unless it
+  seems to hold a header. That includes a mass with no decimal, which might be in tenths or cut
+  short. A cell can't have a line break.
 - A mass may have a sign, and needs no digit before its point. So .5 is 0.5 kg, and -0.5 is rejected
   as too light.
 - If a log's last column is the scale, the reading or the category, its last line is rejected unless
