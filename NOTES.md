@@ -4,28 +4,27 @@
 1. No standard mass is published from a sample too small for 1% error at 95% confidence. A refusal
    says how many more weighings are needed. That includes the all-adult mass, which needs a large
    enough sample of men unless its mix has none, and likewise of women.
-2. A published mass is the mean, rounded up to the whole kilogram. It's never below the mean.
-3. No weighing is counted twice, however often its log is uploaded.
-4. No reading of a standing upload is dropped unseen. Each is counted, is a repeat of one that's
-   counted, or is listed as rejected. README.md gives the limit for older data.
-5. An implausible reading never moves a mean.
-6. A category's figures come from just the weighings that were counted in it.
-7. An upload is saved whole or not at all, and one that was acknowledged is never lost.
-8. Each weighing is a reading from an uploaded log, just as it was written. A repeat is never listed
-   as rejected, unless its line may have been cut short.
-9. The figures are those that the standing uploads alone would give, in their order, whatever was
+2. A published mass, a category's or a mix's, is the exact mean rounded up to the whole kilogram. So
+   it's never below that mean, and is less than a kilogram above it.
+3. A category's figures come from just the weighings that were counted in it, and an implausible
+   reading never moves a mean.
+4. The dashboard and `GET /adult-mass` always agree.
+5. Each weighing is a reading from an uploaded log, just as it was written. In a file of valid logs
+   joined together, no reading is ever read by another log's columns.
+6. No weighing is counted twice, however often its log is uploaded. That holds under a look-alike of
+   its scale's name too, unless older data already has both names.
+7. No reading of a standing upload is dropped unseen. Each is counted, is a repeat of one that's
+   counted, or is listed as rejected. A repeat is never listed as rejected, unless its line may have
+   been cut short. README.md gives the limit for older data.
+8. The figures are those that the standing uploads alone would give, in their order, whatever was
    withdrawn and when. So are those uploads' numbers, means and rejected lines. The same limit for
    older data applies.
-10. A withdrawal is saved whole or not at all, and neither it nor its upload ever leaves the record.
-    A withdrawn upload keeps the numbers, means and rejected lines that it had just before.
-11. Nothing but a withdrawal changes what an earlier upload counted or listed.
-12. Only a survey lead may upload or withdraw, and any lead may withdraw any upload.
-13. The all-adult mass is never below its mix's exact mean, and is less than a kilogram above it.
-14. The dashboard and `GET /adult-mass` always agree.
-15. In a file of valid logs joined together, no reading is ever read by another log's columns.
-16. Look-alike scale names never get a weighing counted twice, unless older data already has both.
-17. A refused upload or withdrawal changes nothing.
-18. A withdrawal is never refused for the time that it takes, or because an upload arrives. Reading
+9. Nothing but a withdrawal changes what an earlier upload counted or listed. A withdrawn upload
+   keeps the numbers, means and rejected lines that it had just before.
+10. An upload or a withdrawal is saved whole or not at all. One that's refused changes nothing, and
+    one that's acknowledged is never lost and never leaves the record.
+11. Only a survey lead may upload or withdraw, and any lead may withdraw any upload.
+12. A withdrawal is never refused for the time that it takes, or because an upload arrives. Reading
     goes on meanwhile.
 
 ## Other rules
