@@ -1,59 +1,21 @@
 // These tests run the real server on a simulated network, disk and clock.
-import json
 import multipart
 import tasks
 import server/scenarios { Reply, TestClient, anonymous, as_user, kill, power_loss, start }
+import ./scenes/helpers {
+  adult_mass_at, bad_log_message, effect_of, expect_adults, expect_adults_refused, header, lead,
+  log_of, men, men_counted, men_figures, post_form, report_on, row_on, tally_now, tally_of, upload,
+  upload_file, upload_id, uploads_recorded, weighed, withdraw, withdraw_as,
+}
 
 with scenarios
 
-fn with_server(files: [(Str, [u8])] = [], scene: fn()) {
+pub fn with_server(files: [(Str, [u8])] = [], scene: fn()) {
   leads = "LEAD_TOKENS=ann:{token_of("ann")},bo:{token_of("bo")}"
   scenarios.run(main, settings: [leads], files: files, scene)
 }
 
-fn token_of(name: Str) -> Text { "a-long-token-for-{name}" }
-
-fn lead(name: Str) -> TestClient {
-  as_user(name).with_header("authorization", "Bearer {token_of(name)}")
-}
-
-const header = "scale,reading,category,mass_kg\n"
-
-fn post_form(client: TestClient, parts: [multipart.Part]) -> Reply {
-  form = multipart.encode(parts) catch e { panic("{e}") }
-  client.with_header("content-type", form.content_type)
-    .call_with_bytes("POST", "/uploads", form.body)
-}
-
-fn upload_file(
-  client: TestClient,
-  log: [u8],
-  station: Str = "osl",
-  season: Str = "winter",
-  route_type: Str = "domestic",
-) -> Reply {
-  post_form(client, [
-    :field("station", station),
-    :file("log", "gate.csv", "text/csv", log),
-    :field("season", season),
-    :field("route_type", route_type),
-  ])
-}
-
-fn upload(readings: Str) -> Reply { upload_file(lead("ann"), "{header}{readings}") }
-
-// Readings with the numbers from `first` to `last`, of men who weigh 70.1 kg and 90.1 kg in turn.
-fn men(first: Int, last: Int) -> Text {
-  var readings = ""
-  for number in first..=last { readings.add("G1,{number},M,{70 + number % 2 * 20}.1\n") }
-  readings
-}
-
-fn tally_of(reply: Reply) -> (Int, Int, Int) {
-  (reply.int_at("counted"), reply.int_at("repeated"), reply.int_at("rejected"))
-}
-
-fn men_counted() -> Int { anonymous().get("/categories").int_at("categories.0.count") }
+pub fn token_of(name: Str) -> Text { "a-long-token-for-{name}" }
 
 test "a new survey has every category, and no weighings" {
   with_server(() => {
@@ -222,17 +184,6 @@ test "two logs that were counted aren't counted again when they're joined into o
   })
 }
 
-fn uploads_recorded() -> Int { anonymous().get("/uploads").int_at("uploads.size") }
-
-// Returns the refusal's message.
-fn bad_log_message(log: Str) -> Text {
-  before = (uploads_recorded(), anonymous().get("/categories").body)
-  refusal = upload_file(lead("ann"), log)
-  expect refusal.status() == 400 and refusal.text_at("error") == "bad_log"
-  expect (uploads_recorded(), anonymous().get("/categories").body) == before
-  refusal.text_at("message")
-}
-
 fn expect_header_on(line: Int, log: Str) {
   expect bad_log_message(log)
     == "line {line} seems to hold another log's header, so send each log by itself"
@@ -338,13 +289,6 @@ test "rejected readings are listed under their own upload, and move no mean" {
     expect anonymous().get("/categories").json_at("categories.0.mean_kg") == "80.00"
     expect anonymous().get("/uploads/nothing").status() == 404
   })
-}
-
-// The text of the first row on a page that contains `title`.
-fn row_on(path: Str, title: Str) -> Text {
-  rows = anonymous().get(path).body.split_text("<tr").list()
-  row = rows[1..].first_where(text => text.contains(title)) else panic("{title} has no row")
-  row.cut_text("</tr>").0
 }
 
 test "an upload has the count and mean of what's counted under it, in each category" {
@@ -652,43 +596,6 @@ test "every route agrees with a plain list of the standing logs' first readings"
   })
 }
 
-// Readings with the numbers from `first` to `last`, of men who all have this mass.
-fn log_of(scale: Str, first: Int, last: Int, mass: Str) -> Text {
-  List.filled_by(last - first + 1, at => "{scale},{first + at},M,{mass}\n").join("")
-}
-
-fn upload_id(readings: Str) -> Text { upload(readings).text_at("id") }
-
-fn withdraw_as(client: TestClient, id: Str, reason: Str = "Faulty scale") -> Reply {
-  client.post("/uploads/{id}/withdrawal", json.object().put("reason", reason).finish())
-}
-
-fn effect_of(reply: Reply) -> (Int, Int, Int) {
-  expect reply.status() == 200
-  (reply.int_at("removed"), reply.int_at("kept"), reply.int_at("added"))
-}
-
-fn withdraw(id: Str) -> (Int, Int, Int) { effect_of(withdraw_as(lead("ann"), id)) }
-
-fn report_on(id: Str) -> Reply { anonymous().get("/uploads/{id}") }
-
-fn tally_now(id: Str) -> (Int, Int, Int) {
-  report = report_on(id)
-  (
-    report.int_at("upload.counted"),
-    report.int_at("upload.repeated"),
-    report.int_at("upload.rejected"),
-  )
-}
-
-// The men's count, mean, number still needed and standard mass.
-fn men_figures() -> List<Text> {
-  list = anonymous().get("/categories")
-  ["count", "mean_kg", "still_needed", "standard_mass_kg"].map(
-    key => list.json_at("categories.0.{key}")
-  )
-}
-
 test "a withdrawn upload leaves the figures, and stays on record through a kill" {
   with_server(() => {
     first = upload(log_of("G1", 1, 30, "80.0"))
@@ -929,39 +836,6 @@ test "an older upload can be withdrawn, and its repeats and rejected lines aren'
     expect report_on(a).json_at("categories.0")
       == `{"category":"adult_male","count":30,"mean_kg":80.00}`
   })
-}
-
-// Readings from a scale of their own, which all have this category and mass.
-fn weighed(count: Int, code: Str, mass: Str) -> Text {
-  List.filled_by(count, number => "{code}{mass},{number},{code},{mass}\n").join("")
-}
-
-fn adult_mass_at(male_percent: Int) -> Reply {
-  anonymous().get("/adult-mass?male_percent={male_percent}")
-}
-
-// The dashboard only has rows for the two usual mixes.
-fn expect_on_dashboard(male_percent: Int, mean: Str, verdict: Str) {
-  if male_percent is not 80 | 50 { return }
-  row = row_on("/", ">All adults, {male_percent}% men<")
-  expect row.count("<td") == 2 and row.contains(">{mean}<") and row.contains(">{verdict}<")
-}
-
-fn expect_adults(male_percent: Int, mean: Str, kg: Int) {
-  reply = adult_mass_at(male_percent)
-  expect reply.status() == 200
-  expect reply.body
-    == "\{\"male_percent\":{male_percent},\"mean_kg\":{mean},\"standard_mass_kg\":{kg}}"
-  expect_on_dashboard(male_percent, "{mean} kg", "{kg} kg")
-}
-
-fn expect_adults_refused(male_percent: Int, mean: Str, still_needed: Int) {
-  reply = adult_mass_at(male_percent)
-  expect reply.status() == 409 and not reply.body.contains("standard_mass_kg")
-  expect ["error", "male_percent", "mean_kg", "still_needed"].map(key => reply.json_at(key))
-    == [`"sample_too_small"`, "{male_percent}", mean, "{still_needed}"]
-  shown_mean = if mean == "null" { "–" } else { "{mean} kg" }
-  expect_on_dashboard(male_percent, shown_mean, "Refused: {still_needed.with_commas()} more needed")
 }
 
 test "the all-adult mass is for 80% men unless another mix is asked for, and isn't a category" {
