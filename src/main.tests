@@ -4,8 +4,8 @@ import tasks
 import server/scenarios { Reply, TestClient, anonymous, as_user, kill, power_loss, start }
 import ./scenes/helpers {
   adult_mass_at, bad_log_message, effect_of, expect_adults, expect_adults_refused, header, lead,
-  log_of, men, men_counted, men_figures, post_form, report_on, row_on, tally_now, tally_of, upload,
-  upload_file, upload_id, uploads_recorded, weighed, withdraw, withdraw_as,
+  form_fields, log_file, readings, men_counted, men_figures, post_form, report_on, row_on,
+  tally_now, tally_of, upload, upload_file, upload_id, uploads_recorded, withdraw, withdraw_as,
 }
 
 with scenarios
@@ -40,11 +40,11 @@ test "a category with no weighings is refused a standard mass" {
 
 test "a mass is refused until enough weighings are uploaded, and is then rounded up" {
   with_server(() => {
-    expect tally_of(upload(men(1, 598))) == (598, 0, 0)
+    expect tally_of(upload(readings(1, 598))) == (598, 0, 0)
     refusal = anonymous().get("/categories/adult_male/standard-mass")
     expect refusal.status() == 409 and refusal.int_at("still_needed") == 2
 
-    expect tally_of(upload(men(599, 600) + "G1,601,F,65.0")) == (3, 0, 0)
+    expect tally_of(upload(readings(599, 600) + "G1,601,F,65.0")) == (3, 0, 0)
     expect anonymous().get("/categories/adult_male/standard-mass").int_at("standard_mass_kg") == 81
     figures = anonymous().get("/categories")
     expect figures.json_at("categories.0")
@@ -64,7 +64,7 @@ test "each category's standard mass is its own, and agrees with the list" {
     ]
     for at, (name, mass, kg) in masses {
       path = "/categories/{name}/standard-mass"
-      _ = upload(List.filled_by(29, number => "G{at},{number},{name},{mass}\n").join(""))
+      _ = upload(readings(0, 28, name, [mass], scale: "G{at}"))
       refusal = anonymous().get(path)
       expect refusal.status() == 409
       expect refusal.body
@@ -81,8 +81,8 @@ test "each category's standard mass is its own, and agrees with the list" {
 
 test "an upload is recorded with its lead, station, season and route type" {
   with_server(() => {
-    reply =
-      upload_file(lead("bo"), "{header}G1,1,M,80.0\nG1,2,M,8.0", " egll ", "summer", "charter")
+    fields = form_fields(" egll ", "summer", "charter")
+    reply = upload_file(lead("bo"), "{header}G1,1,M,80.0\nG1,2,M,8.0", fields)
     expect reply.status() == 201 and tally_of(reply) == (1, 0, 1)
     expect ["uploaded_by", "station", "season", "route_type", "file_name"].map(
       name => reply.text_at(name)
@@ -92,10 +92,11 @@ test "an upload is recorded with its lead, station, season and route type" {
 
 test "a log isn't counted again, even after a power failure and under another station" {
   with_server(() => {
-    _ = upload(men(1, 10))
+    _ = upload(readings(1, 10))
     power_loss()
     start([])
-    expect tally_of(upload_file(lead("bo"), header + men(1, 12), station: "BGO")) == (2, 10, 0)
+    again = upload_file(lead("bo"), header + readings(1, 12), form_fields(station: "BGO"))
+    expect tally_of(again) == (2, 10, 0)
     expect men_counted() == 12
   })
 }
@@ -103,7 +104,7 @@ test "a log isn't counted again, even after a power failure and under another st
 test "only a survey lead may upload" {
   with_server(() => {
     for client in [anonymous(), lead("eve")] {
-      expect upload_file(client, header + men(1, 1)).status() == 401
+      expect upload_file(client, header + readings(1, 1)).status() == 401
     }
 
     expect men_counted() == 0
@@ -112,50 +113,41 @@ test "only a survey lead may upload" {
 
 test "a bad form or a file that isn't a log is refused, and nothing is counted" {
   with_server(() => {
-    (ann, log) = (lead("ann"), header + men(1, 1))
+    (ann, log) = (lead("ann"), header + readings(1, 1))
     for station in ["", "OS", "GARDERMOEN", "O L"] {
-      expect upload_file(ann, log, station).status() == 400
+      expect upload_file(ann, log, form_fields(station)).status() == 400
     }
 
-    expect upload_file(ann, log, season: "spring").status() == 400
-    expect upload_file(ann, log, route_type: "").status() == 400
-    expect upload_file(ann, men(1, 2)).text_at("error") == "bad_log"
+    expect upload_file(ann, log, form_fields(season: "spring")).status() == 400
+    expect upload_file(ann, log, form_fields(route_type: "")).status() == 400
+    expect upload_file(ann, readings(1, 2)).text_at("error") == "bad_log"
     expect upload("x\n".repeat(20_001)).text_at("error") == "too_many_readings"
     expect ann.post("/uploads", log, :text).status() == 415
 
-    fields: List<multipart.Part> = [
-      :field("station", "OSL"),
-      :field("season", "winter"),
-      :field("route_type", "domestic"),
-    ]
+    fields = form_fields()
     expect post_form(ann, fields).status() == 400
-    two_files: List<multipart.Part> = [
-      :file("log", "a.csv", "text/csv", log),
-      :file("other", "b.csv", "text/csv", log),
-    ]
+    two_files: List<multipart.Part> = [log_file(log), :file("other", "b.csv", "text/csv", log)]
     expect post_form(ann, fields + two_files).status() == 400
     for at in 0..fields.size {
       expect post_form(ann, fields[..at] + fields[at + 1..] + two_files[..1]).status() == 400
     }
 
-    for size in [4 << 20, 5 << 20] { expect upload(men(1, 1) + "\n".repeat(size)).status() == 413 }
+    for size in [4 << 20, 5 << 20] {
+      expect upload(readings(1, 1) + "\n".repeat(size)).status() == 413
+    }
 
     expect men_counted() == 0 and anonymous().get("/uploads").int_at("uploads.size") == 0
   })
 }
 
 // A log of one reading, which spaces bring to this many bytes.
-fn log_of_size(size: Int) -> Text { (header + men(1, 1)).pad_end(size) }
+fn log_of_size(size: Int) -> Text { (header + readings(1, 1)).pad_end(size) }
 
 test "a log may have 4 MiB and no more, whatever the rest of its form takes" {
   with_server(() => {
     (size, status) = each(((4 << 20) - 1, 201), (4 << 20, 201), ((4 << 20) + 1, 413))
-    reply = post_form(lead("ann"), [
-      :field("station", "EGLL"),
-      :field("season", "winter"),
-      :field("route_type", "intercontinental"),
-      :file("log", "g".repeat(each(1, 4_096)), "text/csv", log_of_size(size)),
-    ])
+    file = log_file(log_of_size(size), file_name: "g".repeat(each(1, 4_096)))
+    reply = post_form(lead("ann"), form_fields("EGLL", "winter", "intercontinental") + [file])
     expect reply.status() == status and men_counted() == Int(status == 201)
   })
 }
@@ -163,13 +155,8 @@ test "a log may have 4 MiB and no more, whatever the rest of its form takes" {
 // `curl -F 'log=<b.csv'` sends a log as a text field, as does a client that gives it no file name.
 test "a second log that's sent as text isn't acknowledged and then ignored" {
   with_server(() => {
-    reply = post_form(lead("ann"), [
-      :field("station", "OSL"),
-      :field("season", "winter"),
-      :field("route_type", "domestic"),
-      :file("log", "a.csv", "text/csv", header + men(1, 1)),
-      :field(each("log", "log2"), header + men(2, 2)),
-    ])
+    second = multipart.Part.field(each("log", "log2"), header + readings(2, 2))
+    reply = post_form(lead("ann"), form_fields() + [log_file(header + readings(1, 1)), second])
     expect reply.status() == 400 and men_counted() == 0
   })
 }
@@ -209,7 +196,7 @@ test "a quoted header that runs on from the log above it refuses the file" {
 
 test "a log whose lines end in CR alone isn't hidden in one rejected line" {
   with_server(() => {
-    expect_header_on(3, "{header}A,1,M,80.0\n" + (header + men(1, 1_000)).replace("\n", "\r"))
+    expect_header_on(3, "{header}A,1,M,80.0\n" + (header + readings(1, 1_000)).replace("\n", "\r"))
   })
 }
 
@@ -229,14 +216,15 @@ test "a valid reading may mention mass_kg" {
 
 test "a byte that isn't UTF-8 costs only its own line" {
   with_server(() => {
-    log = concat([header, "G", [0xff], ",1,M,80.0\n", men(1, 1)])
+    log = concat([header, "G", [0xff], ",1,M,80.0\n", readings(1, 1)])
     expect tally_of(upload_file(lead("ann"), log)) == (1, 0, 1)
   })
 }
 
 test "when leads upload overlapping logs at once, each reading is counted once" {
   with_server(() => {
-    replies = simulate(only: [], () => tasks.map_index(3, i => upload(men(i * 2 + 1, i * 2 + 4))))
+    replies =
+      simulate(only: [], () => tasks.map_index(3, i => upload(readings(i * 2 + 1, i * 2 + 4))))
     expect replies.sum(reply => reply.int_at("counted")) == 8
     expect men_counted() == 8
   })
@@ -244,9 +232,9 @@ test "when leads upload overlapping logs at once, each reading is counted once" 
 
 test "whatever fails, a log is saved whole or not at all, and sending it again is safe" {
   with_server(() => {
-    replies = simulate(() => tasks.map_index(2, i => upload(men(i * 5 + 1, i * 5 + 5))))
+    replies = simulate(() => tasks.map_index(2, i => upload(readings(i * 5 + 1, i * 5 + 5))))
     for i, reply in replies {
-      again = tally_of(upload(men(i * 5 + 1, i * 5 + 5)))
+      again = tally_of(upload(readings(i * 5 + 1, i * 5 + 5)))
       expect again == (0, 5, 0) or (again == (5, 0, 0) and reply.end is not :status(201))
     }
 
@@ -256,7 +244,7 @@ test "whatever fails, a log is saved whole or not at all, and sending it again i
 
 test "whatever fails, an upload keeps its record and its rejected lines along with its weighings" {
   with_server(() => {
-    reply = simulate(() => upload(men(1, 2) + "G1,3,M,0.0"))
+    reply = simulate(() => upload(readings(1, 2) + "G1,3,M,0.0"))
     power_loss()
     start([])
     listed = anonymous().get("/uploads")
@@ -332,7 +320,7 @@ test "a long list of rejections goes on to a second page" {
 
 test "uploads are listed newest first, a page at a time" {
   with_server(() => {
-    ids = List.filled_by(51, i => upload(men(i, i)).text_at("id"))
+    ids = List.filled_by(51, i => upload(readings(i, i)).text_at("id"))
     first = anonymous().get("/uploads")
     expect first.int_at("uploads.size") == 50 and first.text_at("uploads.0.id") == ids[50]
     expect anonymous().get("/uploads?from={first.text_at("next")}").text_at("uploads.0.id")
@@ -346,7 +334,7 @@ test "uploads are listed newest first, a page at a time" {
 
 test "the sheet has each category's figures, and no mass for one that's refused" {
   with_server(() => {
-    _ = upload(men(1, 600) + "G2,1,B,7.0\nG2,2,B,7.1")
+    _ = upload(readings(1, 600) + "G2,1,B,7.0\nG2,2,B,7.1")
     sheet = anonymous().get("/categories.csv")
     expect sheet.header("content-type") == "text/csv; charset=utf-8"
     expect sheet.body.lines() == [
@@ -361,7 +349,7 @@ test "the sheet has each category's figures, and no mass for one that's refused"
 
 test "the dashboard shows each category's count, mean, progress and verdict" {
   with_server(() => {
-    _ = upload(men(1, 602) + "G2,1,B,7.0")
+    _ = upload(readings(1, 602) + "G2,1,B,7.0")
     rows = anonymous().get("/").body.split_text("<tr>").list()
     for (title, expected) in [
       ("Adult male", [">602<", "80.10 kg", `value="602" max="600"`, ">81 kg<"]),
@@ -391,12 +379,8 @@ test "the dashboard links to an upload's rejected lines, which are shown as text
 
 test "a file's name is shown as text" {
   with_server(() => {
-    id = post_form(lead("ann"), [
-      :field("station", "OSL"),
-      :field("season", "winter"),
-      :field("route_type", "domestic"),
-      :file("log", "<img src=x>.csv", "text/csv", header),
-    ]).text_at("id")
+    file = log_file(header, file_name: "<img src=x>.csv")
+    id = post_form(lead("ann"), form_fields() + [file]).text_at("id")
     for path in ["/", "/reports/{id}"] {
       body = anonymous().get(path).body
       expect body.contains("&lt;img src=x&gt;.csv") and not body.contains("<img")
@@ -412,9 +396,9 @@ test "an open dashboard is told of each upload, and is otherwise left alone" {
     expect live.next(2s).contains("changed")
 
     // The second counts nothing, but its rejected line still has to show.
-    for readings in [men(1, 2), "G1,3,M,0.0"] {
+    for lines in [readings(1, 2), "G1,3,M,0.0"] {
       expect live.read_for(5s).is_empty()
-      _ = upload(readings)
+      _ = upload(lines)
       expect live.next(2s).contains("changed")
     }
   })
@@ -442,7 +426,8 @@ test "the dashboard's form has the fields and choices that an upload takes" {
     for season in ["summer", "winter"] {
       for route_type in ["domestic", "regional", "intercontinental", "charter"] {
         expect body.contains("<option>{season}<") and body.contains("<option>{route_type}<")
-        expect upload_file(lead("ann"), header, "OSL", season, route_type).status() == 201
+        expect upload_file(lead("ann"), header, form_fields("OSL", season, route_type)).status()
+          == 201
       }
     }
   })
@@ -466,9 +451,9 @@ fn Run.tenths(self) -> Int {
   }
 }
 
-fn Run.readings(self) -> Text {
-  cells = "{["M", "F", "B"][Int(@kind)]},{@tenths() / 10}.{@tenths() % 10}"
-  List.filled_by(15, at => "G1,{@block * 15 + at},{cells}\n").join("")
+fn Run.lines(self) -> Text {
+  mass = "{@tenths() / 10}.{@tenths() % 10}"
+  readings(@block * 15, @block * 15 + 14, ["M", "F", "B"][Int(@kind)], [mass])
 }
 
 // A category's count, mean, required size, number still needed and mass, by the textbook.
@@ -553,7 +538,7 @@ test "every route agrees with a plain list of the standing logs' first readings"
     for action in actions {
       match action {
         :send(runs) => {
-          reply = upload(runs.map(run => run.readings()).join(""))
+          reply = upload(runs.map(run => run.lines()).join(""))
           expect tally_of(reply) == add_firsts(edit firsts, runs)
           standing.push((reply.text_at("id"), runs))
         }
@@ -598,8 +583,8 @@ test "every route agrees with a plain list of the standing logs' first readings"
 
 test "a withdrawn upload leaves the figures, and stays on record through a kill" {
   with_server(() => {
-    first = upload(log_of("G1", 1, 30, "80.0"))
-    (a, b) = (first.text_at("id"), upload_id(log_of("G2", 1, 2, "176.0")))
+    first = upload(readings(1, 30, "M", ["80.0"]))
+    (a, b) = (first.text_at("id"), upload_id(readings(1, 2, "M", ["176.0"], scale: "G2")))
     expect first.json_at("withdrawn") == "null"
     expect men_figures() is ["32", "86.00", _, "null"]
     shares = report_on(b).json_at("categories")
@@ -635,7 +620,7 @@ test "a withdrawn upload leaves the figures, and stays on record through a kill"
 
 test "a weighing that another upload repeats is kept, until that one is withdrawn too" {
   with_server(() => {
-    (a, b) = (upload_id(log_of("G1", 1, 30, "80.0")), upload_id(log_of("G1", 21, 40, "80.0")))
+    (a, b) = (upload_id(readings(1, 30, "M", ["80.0"])), upload_id(readings(21, 40, "M", ["80.0"])))
     expect tally_now(b) == (10, 10, 0)
     expect withdraw(a) == (20, 10, 0)
     expect tally_now(b) == (20, 0, 0) and report_on(b).int_at("categories.0.count") == 20
@@ -663,13 +648,14 @@ test "a withdrawal can have a rejected line counted, and a repeat rejected" {
 
 test "after a counter is reset, the clashing upload is withdrawn and its log sent under a new name" {
   with_server(() => {
-    (a, b) = (upload_id(log_of("G1", 1, 100, "80.0")), upload_id(log_of("G1", 1, 150, "90.0")))
+    (a, b) =
+      (upload_id(readings(1, 100, "M", ["80.0"])), upload_id(readings(1, 150, "M", ["90.0"])))
     expect tally_now(b) == (50, 0, 100)
     expect report_on(b)
       .text_at("rejections.0.explanation")
       .contains("withdraw this upload, even if it counted nothing")
     expect withdraw(b) == (50, 0, 0)
-    expect tally_of(upload(log_of("G1B", 1, 150, "90.0"))) == (150, 0, 0)
+    expect tally_of(upload(readings(1, 150, "M", ["90.0"], scale: "G1B"))) == (150, 0, 0)
     expect men_figures() == ["250", "86.00", "0", "86"]
     expect withdraw(a) == (100, 0, 0)
     expect men_figures() == ["150", "90.00", "0", "90"]
@@ -679,17 +665,17 @@ test "after a counter is reset, the clashing upload is withdrawn and its log sen
 
 test "a withdrawn log that's sent again makes a new upload" {
   with_server(() => {
-    log = header + log_of("G1", 1, 30, "80.0")
-    a = upload_file(lead("ann"), log, season: "summer").text_at("id")
+    log = header + readings(1, 30, "M", ["80.0"])
+    a = upload_file(lead("ann"), log, form_fields(season: "summer")).text_at("id")
     expect withdraw(a) == (30, 0, 0)
-    expect tally_of(upload_file(lead("ann"), log, season: "winter")) == (30, 0, 0)
+    expect tally_of(upload_file(lead("ann"), log, form_fields(season: "winter"))) == (30, 0, 0)
     expect men_counted() == 30 and report_on(a).text_at("upload.withdrawn.by") == "ann"
   })
 }
 
 test "a withdrawal needs a lead, a reason and a standing upload, and a refusal changes nothing" {
   with_server(() => {
-    (ann, a) = (lead("ann"), upload_id(men(1, 2)))
+    (ann, a) = (lead("ann"), upload_id(readings(1, 2)))
     standing = report_on(a).body
     for client in [anonymous(), lead("eve")] { expect withdraw_as(client, a).status() == 401 }
     for body in ["", "\{}", `{"reason":null}`, `{"reason":7}`] {
@@ -715,7 +701,7 @@ test "a withdrawal needs a lead, a reason and a standing upload, and a refusal c
 
 test "both pages mark a withdrawn upload with who, when and why, as text" {
   with_server(() => {
-    (a, b) = (upload_id(men(1, 1)), upload_id("G2,1,M,176.0\nG2,2,M,800.0\n"))
+    (a, b) = (upload_id(readings(1, 1)), upload_id("G2,1,M,176.0\nG2,2,M,800.0\n"))
     scenarios.wait(25h)
     _ = withdraw_as(lead("bo"), b, "<img src=x> pounds")
     for path in ["/", "/reports/{b}"] {
@@ -734,12 +720,12 @@ test "both pages mark a withdrawn upload with who, when and why, as text" {
 
 test "when leads withdraw and upload at once, each upload is withdrawn once and the rest stand" {
   with_server(() => {
-    (a, b) = (upload_id(men(1, 4)), upload_id(men(3, 6)))
+    (a, b) = (upload_id(readings(1, 4)), upload_id(readings(3, 6)))
     replies = simulate(only: [], () => tasks.map_index(4, i => match i {
       0 => withdraw_as(lead("ann"), a)
       1 => withdraw_as(lead("bo"), a)
       2 => withdraw_as(lead("bo"), b)
-      else => upload(men(2, 3) + men(6, 7))
+      else => upload(readings(2, 3) + readings(6, 7))
     }))
 
     statuses = replies.map(reply => reply.status())
@@ -752,7 +738,7 @@ test "when leads withdraw and upload at once, each upload is withdrawn once and 
 
 test "whatever fails, a withdrawal is saved whole or not at all" {
   with_server(() => {
-    a = upload_id(log_of("G1", 1, 2, "176.0"))
+    a = upload_id(readings(1, 2, "M", ["176.0"]))
     (b, c) = (upload_id("G1,1,M,80.0\n"), upload_id("G1,1,M,176.0\n"))
     reply = simulate(() => withdraw_as(lead("ann"), a))
     power_loss()
@@ -774,14 +760,14 @@ test "whatever fails, a withdrawal is saved whole or not at all" {
 // has real ones.
 test "however long withdrawals take, none is refused, and an upload waits or saves nothing" {
   with_server(() => {
-    ids = List.filled_by(3, at => upload_id(men(at, at)))
+    ids = List.filled_by(3, at => upload_id(readings(at, at)))
     scenarios.set_disk_fault(:slow(each(5s, 25s, 2m)))
     patient = lead("ann").with_timeout(1h)
     (replies, _) = tasks.all(
       () => tasks.map_index(6, i => {
         scenarios.wait(1s * i)
         if i % 2 == 0 { return withdraw_as(patient, ids[i / 2]) }
-        upload_file(patient, header + men(10 + i, 10 + i))
+        upload_file(patient, header + readings(10 + i, 10 + i))
       }),
       () => {
         scenarios.wait(10m)
@@ -825,7 +811,7 @@ test "an older upload can be withdrawn, and its repeats and rejected lines aren'
     expect tally_now(b) == (10, 10, 0) and men_counted() == 10
     expect tally_now(c) == (0, 0, 1) and report_on(c).body == clashing
 
-    again = upload_id(log_of("G1", 21, 40, "80.0"))
+    again = upload_id(readings(21, 40, "M", ["80.0"]))
     expect tally_now(again) == (10, 10, 0) and men_counted() == 20
 
     // The new upload's repeats were kept, so they take the place of the older one's weighings.
@@ -840,7 +826,7 @@ test "an older upload can be withdrawn, and its repeats and rejected lines aren'
 
 test "the all-adult mass is for 80% men unless another mix is asked for, and isn't a category" {
   with_server(() => {
-    _ = upload(weighed(30, "M", "88.1") + weighed(30, "F", "70.1"))
+    _ = upload(readings(1, 30, "M", ["88.1"]) + readings(31, 60, "F", ["70.1"]))
     expect anonymous().get("/adult-mass").body
       == `{"male_percent":80,"mean_kg":84.50,"standard_mass_kg":85}`
     expect_adults(80, "84.50", 85)
@@ -860,8 +846,8 @@ test "the all-adult mass is for 80% men unless another mix is asked for, and isn
 
 test "the mix is the one that's asked for, whoever was weighed" {
   with_server(() => {
-    _ = upload(weighed(30, "M", "90.0") + weighed(300, "F", "70.0"))
-    _ = upload(weighed(30, "C", "30.0") + weighed(30, "B", "7.0"))
+    _ = upload(readings(1, 30, "M", ["90.0"]) + readings(31, 330, "F", ["70.0"]))
+    _ = upload(readings(331, 360, "C", ["30.0"]) + readings(361, 390, "B", ["7.0"]))
     expect_adults(80, "86.00", 86)
     expect_adults(81, "86.20", 87)
     expect_adults(50, "80.00", 80)
@@ -872,22 +858,26 @@ test "the mix is the one that's asked for, whoever was weighed" {
 
 test "the all-adult mass comes from the exact mean, and not from the one that's shown" {
   with_server(() => {
-    _ = upload(weighed(29, "M", "80.0") + weighed(1, "M", "80.1") + weighed(30, "F", "70.0"))
+    _ = upload(
+      readings(1, 29, "M", ["80.0"])
+        + readings(30, 30, "M", ["80.1"])
+        + readings(31, 60, "F", ["70.0"])
+    )
     expect_adults(80, "78.00", 79)
   })
 }
 
 test "a mix's mean that's a tie is shown rounded up" {
   with_server(() => {
-    _ = upload(weighed(30, "M", "80.1") + weighed(30, "F", "70.0"))
+    _ = upload(readings(1, 30, "M", ["80.1"]) + readings(31, 60, "F", ["70.0"]))
     expect_adults(25, "72.53", 73)
   })
 }
 
 test "the all-adult figures follow a withdrawal" {
   with_server(() => {
-    _ = upload(weighed(30, "M", "90.0") + weighed(30, "F", "70.0"))
-    b = upload_id(weighed(30, "F", "71.0"))
+    _ = upload(readings(1, 30, "M", ["90.0"]) + readings(31, 60, "F", ["70.0"]))
+    b = upload_id(readings(61, 90, "F", ["71.0"]))
     expect_adults(80, "86.10", 87)
     expect_adults(50, "80.25", 81)
     _ = withdraw(b)
@@ -898,7 +888,7 @@ test "the all-adult figures follow a withdrawal" {
 
 test "a male_percent that isn't a whole number from 0 to 100 is refused" {
   with_server(() => {
-    _ = upload(weighed(30, "M", "88.1") + weighed(30, "F", "70.1"))
+    _ = upload(readings(1, 30, "M", ["88.1"]) + readings(31, 60, "F", ["70.1"]))
     for value in [
       "101", "-1", "80.5", "half", "", "%20", "80%25", "0x50", "NaN", "18446744073709551696",
     ] {
@@ -912,16 +902,16 @@ test "a male_percent that isn't a whole number from 0 to 100 is refused" {
 test "the all-adult mass is refused while a category with a share in the mix is" {
   with_server(() => {
     expect_adults_refused(80, "null", 60)
-    _ = upload(weighed(30, "M", "90.0"))
+    _ = upload(readings(1, 30, "M", ["90.0"]))
     expect_adults(100, "90.00", 90)
     for percent in [0, 50, 80, 99] { expect_adults_refused(percent, "null", 30) }
 
-    _ = upload(weighed(29, "F", "70.0"))
+    _ = upload(readings(31, 59, "F", ["70.0"]))
     expect_adults_refused(80, "86.00", 1)
     expect adult_mass_at(80).text_at("message")
       == "The sample is too small. It needs 1 more weighing."
 
-    last_woman = upload_id("G1,1,F,70.0\n")
+    last_woman = upload_id("G1,60,F,70.0\n")
     expect_adults(80, "86.00", 86)
     _ = withdraw(last_woman)
     expect_adults_refused(80, "86.00", 1)
@@ -929,20 +919,23 @@ test "the all-adult mass is refused while a category with a share in the mix is"
   })
 }
 
-fn expect_look_alikes(readings: Str, name: Str, other: Str) {
-  expect bad_log_message(header + readings)
+fn expect_look_alikes(lines: Str, name: Str, other: Str) {
+  expect bad_log_message(header + lines)
     == "scale {name} looks like scale {other}, so restore its name, or choose another if it's a "
       + "different scale"
 }
 
 test "a spreadsheet's copy of a log, whose scale has lost or gained zeros, isn't counted again" {
   with_server(() => {
-    a = upload_id(log_of("007", 1, 20, "80.0"))
-    for name in ["7", "0007"] { expect_look_alikes(log_of(name, 1, 20, "80.0"), name, "007") }
+    a = upload_id(readings(1, 20, "M", ["80.0"], scale: "007"))
+    for name in ["7", "0007"] {
+      expect_look_alikes(readings(1, 20, "M", ["80.0"], scale: name), name, "007")
+    }
+
     expect men_figures() == ["20", "80.00", "10", "null"]
 
     expect withdraw(a) == (20, 0, 0)
-    expect tally_of(upload(log_of("7", 1, 20, "80.0"))) == (20, 0, 0)
+    expect tally_of(upload(readings(1, 20, "M", ["80.0"], scale: "7"))) == (20, 0, 0)
     expect_look_alikes("08,1,M,80.0\n8,2,M,80.0\n", "8", "08")
     expect tally_of(upload("70,1,M,80.0\nG7,1,M,80.0\nG007,1,M,80.0\n")) == (3, 0, 0)
   })
@@ -951,7 +944,10 @@ test "a spreadsheet's copy of a log, whose scale has lost or gained zeros, isn't
 test "when leads upload look-alikes at once, only one is counted" {
   with_server(() => {
     names = ["7", "07", "007"]
-    replies = simulate(only: [], () => tasks.map(names, name => upload(log_of(name, 1, 2, "80.0"))))
+    replies = simulate(
+      only: [],
+      () => tasks.map(names, name => upload(readings(1, 2, "M", ["80.0"], scale: name))),
+    )
     expect replies.map(reply => reply.status()).sorted() == [201, 400, 400]
     expect men_counted() == 2 and uploads_recorded() == 1
   })
@@ -1008,11 +1004,11 @@ test "a log is refused just if it brings in a look-alike, so no weighing is coun
           and (counted + valid).any(it => it.name.looks_like(new.name))
       })
 
-      readings = step.log[0].text() + step.log[1].text()
+      lines = step.log[0].text() + step.log[1].text()
       if brings_look_alike {
-        _ = bad_log_message(header + readings)
+        _ = bad_log_message(header + lines)
       } else {
-        standing.push((upload_id(readings), valid))
+        standing.push((upload_id(lines), valid))
       }
 
       if step.withdrawn is some(pick) and pick < standing.size {
@@ -1037,7 +1033,7 @@ fn query_refusal(target: Str) -> Text {
 
 test "a figure isn't given for a query that it doesn't answer" {
   with_server(() => {
-    _ = upload(weighed(30, "M", "88.1") + weighed(30, "F", "70.1"))
+    _ = upload(readings(1, 30, "M", ["88.1"]) + readings(31, 60, "F", ["70.1"]))
     for (target, name) in [
       ("/adult-mass?male-percent=50", "male-percent"),
       ("/adult-mass?female_percent=50", "female_percent"),
@@ -1073,7 +1069,7 @@ test "whatever the query, a figure is given only if all of it was understood" (
   queries: [(Parameter, Parameter?); 8],
 ) {
   with_server(() => {
-    _ = upload(weighed(30, "M", "88.1") + weighed(30, "F", "70.1"))
+    _ = upload(readings(1, 30, "M", ["88.1"]) + readings(31, 60, "F", ["70.1"]))
     for (first, second) in queries {
       query = "{first.text()}&{second.map(it => it.text()) else ""}"
       name = first.name().replace("+", " ").percent_decode() else panic("its escapes are valid")

@@ -10,21 +10,33 @@ pub fn lead(name: Str) -> TestClient {
 
 pub const header = "scale,reading,category,mass_kg\n"
 
-// Readings with the numbers from `first` to `last`, of men who weigh 70.1 kg and 90.1 kg in turn.
-pub fn men(first: Int, last: Int) -> Text {
-  var readings = ""
-  for number in first..=last { readings.add("G1,{number},M,{70 + number % 2 * 20}.1\n") }
-  readings
+// A log's lines for the numbers from `first` to `last`, which take these masses in turn.
+pub fn readings(
+  first: Int,
+  last: Int,
+  category: Str = "M",
+  masses: [Str] = ["70.1", "90.1"],
+  scale: Str = "G1",
+) -> Text {
+  var lines = ""
+  for number in first..=last {
+    lines.add("{scale},{number},{category},{masses[number % masses.size]}\n")
+  }
+
+  lines
 }
 
-// Readings with the numbers from `first` to `last`, of men who all have this mass.
-pub fn log_of(scale: Str, first: Int, last: Int, mass: Str) -> Text {
-  List.filled_by(last - first + 1, at => "{scale},{first + at},M,{mass}\n").join("")
+// All of the upload form but its file.
+pub fn form_fields(
+  station: Str = "osl",
+  season: Str = "winter",
+  route_type: Str = "domestic",
+) -> List<multipart.Part> {
+  [:field("station", station), :field("season", season), :field("route_type", route_type)]
 }
 
-// Readings from a scale of their own, which all have this category and mass.
-pub fn weighed(count: Int, code: Str, mass: Str) -> Text {
-  List.filled_by(count, number => "{code}{mass},{number},{code},{mass}\n").join("")
+pub fn log_file(log: [u8], file_name: Str = "gate.csv") -> multipart.Part {
+  :file("log", file_name, "text/csv", log)
 }
 
 pub fn post_form(client: TestClient, parts: [multipart.Part]) -> Reply {
@@ -33,24 +45,19 @@ pub fn post_form(client: TestClient, parts: [multipart.Part]) -> Reply {
     .call_with_bytes("POST", "/uploads", form.body)
 }
 
+// Sends the file between two fields, as the order of a form's parts mustn't matter.
 pub fn upload_file(
   client: TestClient,
   log: [u8],
-  station: Str = "osl",
-  season: Str = "winter",
-  route_type: Str = "domestic",
+  fields: [multipart.Part] = form_fields(),
 ) -> Reply {
-  post_form(client, [
-    :field("station", station),
-    :file("log", "gate.csv", "text/csv", log),
-    :field("season", season),
-    :field("route_type", route_type),
-  ])
+  post_form(client, fields[..1] + [log_file(log)] + fields[1..])
 }
 
-pub fn upload(readings: Str) -> Reply { upload_file(lead("ann"), "{header}{readings}") }
+// Sends these lines below the usual header.
+pub fn upload(lines: Str) -> Reply { upload_file(lead("ann"), "{header}{lines}") }
 
-pub fn upload_id(readings: Str) -> Text { upload(readings).text_at("id") }
+pub fn upload_id(lines: Str) -> Text { upload(lines).text_at("id") }
 
 pub fn tally_of(reply: Reply) -> (Int, Int, Int) {
   (reply.int_at("counted"), reply.int_at("repeated"), reply.int_at("rejected"))
