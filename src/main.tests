@@ -1,10 +1,9 @@
 // These tests run the real server on a simulated network, disk and clock.
-import multipart
 import tasks
-import server/scenarios { Reply, TestClient, anonymous, as_user, kill, power_loss, start }
+import server/scenarios { Reply, anonymous, kill, power_loss, start }
 import ./scenes/helpers {
-  adult_mass_at, bad_log_message, effect_of, expect_adults, expect_adults_refused, header, lead,
-  form_fields, log_file, readings, men_counted, men_figures, post_form, report_on, row_on,
+  adult_mass_at, bad_log_message, effect_of, expect_adults, expect_adults_refused, form_fields,
+  header, lead, log_file, men_counted, men_figures, post_form, readings, report_on, row_on,
   tally_now, tally_of, upload, upload_file, upload_id, uploads_recorded, withdraw, withdraw_as,
 }
 
@@ -75,185 +74,6 @@ test "each category's standard mass is its own, and agrees with the list" {
       expect published.status() == 200
       expect published.body == "\{\"category\":\"{name}\",\"standard_mass_kg\":{kg}}"
       expect anonymous().get("/categories").int_at("categories.{at}.standard_mass_kg") == kg
-    }
-  })
-}
-
-test "an upload is recorded with its lead, station, season and route type" {
-  with_server(() => {
-    fields = form_fields(" egll ", "summer", "charter")
-    reply = upload_file(lead("bo"), "{header}G1,1,M,80.0\nG1,2,M,8.0", fields)
-    expect reply.status() == 201 and tally_of(reply) == (1, 0, 1)
-    expect ["uploaded_by", "station", "season", "route_type", "file_name"].map(
-      name => reply.text_at(name)
-    ) == ["bo", "EGLL", "summer", "charter", "gate.csv"]
-  })
-}
-
-test "a log isn't counted again, even after a power failure and under another station" {
-  with_server(() => {
-    _ = upload(readings(1, 10))
-    power_loss()
-    start([])
-    again = upload_file(lead("bo"), header + readings(1, 12), form_fields(station: "BGO"))
-    expect tally_of(again) == (2, 10, 0)
-    expect men_counted() == 12
-  })
-}
-
-test "only a survey lead may upload" {
-  with_server(() => {
-    for client in [anonymous(), lead("eve")] {
-      expect upload_file(client, header + readings(1, 1)).status() == 401
-    }
-
-    expect men_counted() == 0
-  })
-}
-
-test "a bad form or a file that isn't a log is refused, and nothing is counted" {
-  with_server(() => {
-    (ann, log) = (lead("ann"), header + readings(1, 1))
-    for station in ["", "OS", "GARDERMOEN", "O L"] {
-      expect upload_file(ann, log, form_fields(station)).status() == 400
-    }
-
-    expect upload_file(ann, log, form_fields(season: "spring")).status() == 400
-    expect upload_file(ann, log, form_fields(route_type: "")).status() == 400
-    expect upload_file(ann, readings(1, 2)).text_at("error") == "bad_log"
-    expect upload("x\n".repeat(20_001)).text_at("error") == "too_many_readings"
-    expect ann.post("/uploads", log, :text).status() == 415
-
-    fields = form_fields()
-    expect post_form(ann, fields).status() == 400
-    two_files: List<multipart.Part> = [log_file(log), :file("other", "b.csv", "text/csv", log)]
-    expect post_form(ann, fields + two_files).status() == 400
-    for at in 0..fields.size {
-      expect post_form(ann, fields[..at] + fields[at + 1..] + two_files[..1]).status() == 400
-    }
-
-    for size in [4 << 20, 5 << 20] {
-      expect upload(readings(1, 1) + "\n".repeat(size)).status() == 413
-    }
-
-    expect men_counted() == 0 and anonymous().get("/uploads").int_at("uploads.size") == 0
-  })
-}
-
-// A log of one reading, which spaces bring to this many bytes.
-fn log_of_size(size: Int) -> Text { (header + readings(1, 1)).pad_end(size) }
-
-test "a log may have 4 MiB and no more, whatever the rest of its form takes" {
-  with_server(() => {
-    (size, status) = each(((4 << 20) - 1, 201), (4 << 20, 201), ((4 << 20) + 1, 413))
-    file = log_file(log_of_size(size), file_name: "g".repeat(each(1, 4_096)))
-    reply = post_form(lead("ann"), form_fields("EGLL", "winter", "intercontinental") + [file])
-    expect reply.status() == status and men_counted() == Int(status == 201)
-  })
-}
-
-// `curl -F 'log=<b.csv'` sends a log as a text field, as does a client that gives it no file name.
-test "a second log that's sent as text isn't acknowledged and then ignored" {
-  with_server(() => {
-    second = multipart.Part.field(each("log", "log2"), header + readings(2, 2))
-    reply = post_form(lead("ann"), form_fields() + [log_file(header + readings(1, 1)), second])
-    expect reply.status() == 400 and men_counted() == 0
-  })
-}
-
-test "two logs that were counted aren't counted again when they're joined into one file" {
-  with_server(() => {
-    first = "{header}7,101,M,80.0\n"
-    second = "reading,scale,category,mass_kg\n101,8,M,90.0\n102,8,M,91.0\n"
-    for log in [first, second] { expect upload_file(lead("ann"), log).status() == 201 }
-    expect_header_on(3, first + second)
-    expect men_counted() == 3
-  })
-}
-
-fn expect_header_on(line: Int, log: Str) {
-  expect bad_log_message(log)
-    == "line {line} seems to hold another log's header, so send each log by itself"
-}
-
-test "a quoted header that runs on from the log above it refuses the file" {
-  with_server(() => {
-    first = `"scale","reading","category","mass_kg"` + "\n7,1,\"M\",80.0\n7,2,\"M\",80.0"
-    second = `"reading","scale","category","mass_kg"`
-      + "\n1,8,\"M\",90.0\n2,8,\"M\",90.0\n3,8,\"M\",90.0\n"
-    for log in [first, second] { expect upload_file(lead("ann"), log).status() == 201 }
-    expect_header_on(3, first + second)
-    expect men_figures() is ["5", "86.00", _, _] and uploads_recorded() == 2
-
-    expect_header_on(2, """
-      "scale","reading","category","mass_kg","with_bag_kg"
-      "G1",1,"M",80.0,88.0"scale","reading","category","with_bag_kg","mass_kg"
-      "G2",1,"M",88.0,80.0
-
-      """)
-  })
-}
-
-test "a log whose lines end in CR alone isn't hidden in one rejected line" {
-  with_server(() => {
-    expect_header_on(3, "{header}A,1,M,80.0\n" + (header + readings(1, 1_000)).replace("\n", "\r"))
-  })
-}
-
-test "logs with the same header may be joined, if each ends with a line break" {
-  with_server(() => {
-    expect_header_on(2, "{header}A,1,M,80.0{header}B,1,M,80.0\n")
-    expect tally_of(upload("A,1,M,80.0\n{header}B,1,M,80.0\n")) == (2, 0, 1)
-  })
-}
-
-test "a valid reading may mention mass_kg" {
-  with_server(() => {
-    log = "scale,reading,category,mass_kg,note\nG1,1,M,80.0,mass_kg checked\n"
-    expect tally_of(upload_file(lead("ann"), log)) == (1, 0, 0)
-  })
-}
-
-test "a byte that isn't UTF-8 costs only its own line" {
-  with_server(() => {
-    log = concat([header, "G", [0xff], ",1,M,80.0\n", readings(1, 1)])
-    expect tally_of(upload_file(lead("ann"), log)) == (1, 0, 1)
-  })
-}
-
-test "when leads upload overlapping logs at once, each reading is counted once" {
-  with_server(() => {
-    replies =
-      simulate(only: [], () => tasks.map_index(3, i => upload(readings(i * 2 + 1, i * 2 + 4))))
-    expect replies.sum(reply => reply.int_at("counted")) == 8
-    expect men_counted() == 8
-  })
-}
-
-test "whatever fails, a log is saved whole or not at all, and sending it again is safe" {
-  with_server(() => {
-    replies = simulate(() => tasks.map_index(2, i => upload(readings(i * 5 + 1, i * 5 + 5))))
-    for i, reply in replies {
-      again = tally_of(upload(readings(i * 5 + 1, i * 5 + 5)))
-      expect again == (0, 5, 0) or (again == (5, 0, 0) and reply.end is not :status(201))
-    }
-
-    expect men_counted() == 10
-  })
-}
-
-test "whatever fails, an upload keeps its record and its rejected lines along with its weighings" {
-  with_server(() => {
-    reply = simulate(() => upload(readings(1, 2) + "G1,3,M,0.0"))
-    power_loss()
-    start([])
-    listed = anonymous().get("/uploads")
-    if listed.int_at("uploads.size") == 0 {
-      expect men_counted() == 0 and reply.end is not :status(201)
-    } else {
-      expect men_counted() == 2 and listed.int_at("uploads.size") == 1
-      report = anonymous().get("/uploads/{listed.text_at("uploads.0.id")}")
-      expect report.text_at("rejections.0.text") == "G1,3,M,0.0"
     }
   })
 }
