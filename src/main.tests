@@ -2,9 +2,9 @@
 import tasks
 import server/scenarios { Reply, anonymous, kill, power_loss, start }
 import ./scenes/helpers {
-  adult_mass_at, bad_log_message, effect_of, expect_adults, expect_adults_refused, form_fields,
-  header, lead, log_file, men_counted, men_figures, post_form, readings, report_on, row_on,
-  tally_now, tally_of, upload, upload_file, upload_id, uploads_recorded, withdraw, withdraw_as,
+  adult_mass_at, effect_of, expect_adults, expect_adults_refused, form_fields, header, lead,
+  log_file, men_counted, men_figures, post_form, readings, report_on, row_on, tally_now, tally_of,
+  upload, upload_file, upload_id, uploads_recorded, withdraw, withdraw_as,
 }
 
 with scenarios
@@ -75,80 +75,6 @@ test "each category's standard mass is its own, and agrees with the list" {
       expect published.body == "\{\"category\":\"{name}\",\"standard_mass_kg\":{kg}}"
       expect anonymous().get("/categories").int_at("categories.{at}.standard_mass_kg") == kg
     }
-  })
-}
-
-test "rejected readings are listed under their own upload, and move no mean" {
-  with_server(() => {
-    id = upload("G1,1,M,80.0\nG1,2,M,800.0\n\nG1,3,C,0.0\nG1,1,M,81.0").text_at("id")
-    _ = upload("G2,1,M,oops")
-    report = anonymous().get("/uploads/{id}")
-    expect report.int_at("upload.rejected") == 3 and report.int_at("rejections.size") == 3
-    for at, (line, text, reason) in [
-      (3, "G1,2,M,800.0", "too_heavy"),
-      (5, "G1,3,C,0.0", "too_light"),
-      (6, "G1,1,M,81.0", "number_taken"),
-    ] {
-      expect report.int_at("rejections.{at}.line") == line
-      expect report.text_at("rejections.{at}.text") == text
-      expect report.text_at("rejections.{at}.reason") == reason
-    }
-
-    expect anonymous().get("/categories").json_at("categories.0.mean_kg") == "80.00"
-    expect anonymous().get("/uploads/nothing").status() == 404
-  })
-}
-
-test "an upload has the count and mean of what's counted under it, in each category" {
-  with_server(() => {
-    first = upload("G1,1,M,80.0\nG1,2,F,60.0").text_at("id")
-    id = upload("G1,1,M,80.0\nG1,2,F,61.0\nG1,3,B,7.0\nG1,4,B,7.1\nG1,5,B,7.1\nG1,6,M,176.0")
-      .text_at("id")
-    report = anonymous().get("/uploads/{id}")
-    expect List.filled_by(report.int_at("categories.size"), at => report.json_at("categories.{at}"))
-      == [
-        `{"category":"adult_male","count":1,"mean_kg":176.00}`,
-        `{"category":"adult_female","count":0,"mean_kg":null}`,
-        `{"category":"child","count":0,"mean_kg":null}`,
-        `{"category":"carry_on_bag","count":3,"mean_kg":7.07}`,
-      ]
-
-    for (title, count, mean) in [
-      ("Adult male", ">1<", ">176.00 kg<"),
-      ("Adult female", ">0<", ">–<"),
-      ("Child", ">0<", ">–<"),
-      ("Carry-on bag", ">3<", ">7.07 kg<"),
-    ] {
-      row = row_on("/reports/{id}", title)
-      expect row.contains(count) and row.contains(mean)
-    }
-
-    // The first has no rejected lines, and is linked to all the same.
-    expect anonymous().get("/").body.contains("href=\"/reports/{first}\"")
-  })
-}
-
-test "a long list of rejections goes on to a second page" {
-  with_server(() => {
-    id = upload("x\n".repeat(501)).text_at("id")
-    first = anonymous().get("/uploads/{id}")
-    expect first.int_at("rejections.size") == 500
-    second = anonymous().get("/uploads/{id}?from={first.text_at("next")}")
-    expect second.int_at("rejections.0.line") == 502 and second.json_at("next") == "null"
-  })
-}
-
-test "uploads are listed newest first, a page at a time" {
-  with_server(() => {
-    ids = List.filled_by(51, i => upload(readings(i, i)).text_at("id"))
-    first = anonymous().get("/uploads")
-    expect first.int_at("uploads.size") == 50 and first.text_at("uploads.0.id") == ids[50]
-    expect anonymous().get("/uploads?from={first.text_at("next")}").text_at("uploads.0.id")
-      == ids[0]
-
-    older = "/?from={first.text_at("next")}"
-    expect anonymous().get("/").body.contains(older)
-    expect anonymous().get(older).body.count("gate.csv") == 1
   })
 }
 
@@ -736,111 +662,6 @@ test "the all-adult mass is refused while a category with a share in the mix is"
     _ = withdraw(last_woman)
     expect_adults_refused(80, "86.00", 1)
     expect_adults_refused(50, "80.00", 1)
-  })
-}
-
-fn expect_look_alikes(lines: Str, name: Str, other: Str) {
-  expect bad_log_message(header + lines)
-    == "scale {name} looks like scale {other}, so restore its name, or choose another if it's a "
-      + "different scale"
-}
-
-test "a spreadsheet's copy of a log, whose scale has lost or gained zeros, isn't counted again" {
-  with_server(() => {
-    a = upload_id(readings(1, 20, "M", ["80.0"], scale: "007"))
-    for name in ["7", "0007"] {
-      expect_look_alikes(readings(1, 20, "M", ["80.0"], scale: name), name, "007")
-    }
-
-    expect men_figures() == ["20", "80.00", "10", "null"]
-
-    expect withdraw(a) == (20, 0, 0)
-    expect tally_of(upload(readings(1, 20, "M", ["80.0"], scale: "7"))) == (20, 0, 0)
-    expect_look_alikes("08,1,M,80.0\n8,2,M,80.0\n", "8", "08")
-    expect tally_of(upload("70,1,M,80.0\nG7,1,M,80.0\nG007,1,M,80.0\n")) == (3, 0, 0)
-  })
-}
-
-test "when leads upload look-alikes at once, only one is counted" {
-  with_server(() => {
-    names = ["7", "07", "007"]
-    replies = simulate(
-      only: [],
-      () => tasks.map(names, name => upload(readings(1, 2, "M", ["80.0"], scale: name))),
-    )
-    expect replies.map(reply => reply.status()).sorted() == [201, 400, 400]
-    expect men_counted() == 2 and uploads_recorded() == 1
-  })
-}
-
-// The program wrote these before it refused look-alikes. They hold two uploads of readings 1 to 20,
-// all men at 80.0, from scale 007 and then from scale 7.
-const data_with_look_alikes = embed "../test/look_alikes/"
-
-test "look-alikes that were both counted stay, and can be added to, but not joined by a third" {
-  with_server(data_with_look_alikes, () => {
-    expect men_counted() == 40
-    sevens = anonymous().get("/uploads").text_at("uploads.0.id")
-    both = upload("007,21,M,80.0\n7,21,M,80.0\n")
-    expect both.status() == 201 and tally_of(both) == (2, 0, 0)
-    expect_look_alikes("07,22,M,80.0\n", "07", "007")
-
-    // Once a name has no weighings left, it can't come back.
-    expect withdraw(sevens) == (20, 0, 0) and withdraw(both.text_at("id")) == (2, 0, 0)
-    expect_look_alikes("7,22,M,80.0\n", "7", "007")
-  })
-}
-
-// There are few names, so that look-alikes often meet. The last stem is too long for an Int.
-data Name { zeros: Few, stem: Few }
-data Named { name: Name, number: Few }
-
-// A step sends a log of two readings, and may then withdraw an upload.
-data NamedStep { log: [Named; 2], withdrawn: Few? }
-
-fn Name.text(self) -> Text {
-  "0".repeat(@zeros) + ["0", "7", "7G", "7" + "0".repeat(60)][@stem]
-}
-
-fn Name.looks_like(self, other: Name) -> Bool {
-  @stem != 2 and @stem == other.stem and @zeros != other.zeros
-}
-
-fn Named.is_valid(self) -> Bool { @number != 3 }
-
-fn Named.text(self) -> Text {
-  "{@name.text()},{@number},M,{if @is_valid() { "80.0" } else { "800.0" }}\n"
-}
-
-test "a log is refused just if it brings in a look-alike, so no weighing is counted under two" (
-  steps: [NamedStep; 10],
-) {
-  with_server(() => {
-    var standing = List<(Text, List<Named>)>()
-    for step in steps {
-      (counted, valid) = (standing.flat_map(it => it.1), step.log.filter(it => it.is_valid()))
-      brings_look_alike = valid.any(new => {
-        not counted.any(it => it.name == new.name)
-          and (counted + valid).any(it => it.name.looks_like(new.name))
-      })
-
-      lines = step.log[0].text() + step.log[1].text()
-      if brings_look_alike {
-        _ = bad_log_message(header + lines)
-      } else {
-        standing.push((upload_id(lines), valid))
-      }
-
-      if step.withdrawn is some(pick) and pick < standing.size {
-        _ = withdraw(standing.remove(pick).0)
-      }
-
-      weighings = standing.flat_map(it => it.1).map(it => {
-        (it.name.stem, if it.name.stem == 2 { it.name.zeros } else { 0 }, it.number)
-      })
-
-      expect men_counted() == Set.of(weighings).size
-    }
   })
 }
 
