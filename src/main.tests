@@ -9,3 +9,7 @@ pub fn with_server(files: [(Str, [u8])] = [], scene: fn()) {
 }
 
 pub fn token_of(name: Str) -> Text { "a-long-token-for-{name}" }
+
+test "anyone may ask whether the server is up" with scenarios {
+  with_server(() => { expect scenarios.anonymous().get("/healthz").status() == 200 })
+}

@@ -81,3 +81,19 @@ test "the sheet has each category's figures, and no mass for one that's refused"
     ]
   })
 }
+
+test "a mass comes from the exact mean, and one far heavier weighing takes it back" {
+  with_server(() => {
+    path = "/categories/adult_male/standard-mass"
+    _ = upload(readings(1, 29, "M", ["80.0"]) + "G1,30,M,80.1\n")
+    expect anonymous().get("/categories.csv").body.lines()[1] == "adult_male,30,80.00,30,0,81"
+    published = anonymous().get(path)
+    expect published.status() == 200 and published.int_at("standard_mass_kg") == 81
+
+    _ = upload("G1,31,M,300.0\n")
+    expect anonymous().get("/categories.csv").body.lines()[1] == "adult_male,31,87.10,7906,7875,"
+    refusal = anonymous().get(path)
+    expect refusal.status() == 409
+    expect refusal.text_at("message") == "The sample is too small. It needs 7,875 more weighings."
+  })
+}

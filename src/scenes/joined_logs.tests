@@ -60,3 +60,23 @@ test "a valid reading may mention mass_kg" {
     expect tally_of(upload_file(lead("ann"), log)) == (1, 0, 0)
   })
 }
+
+test "a header is the same whatever its capitals, its quotes and its other columns' names" {
+  with_server(() => {
+    first = "scale,reading,category,mass_kg,note\nA,1,M,80.0,\n"
+    second = `"SCALE","READING","CATEGORY","MASS_KG","flight"` + "\nB,1,M,80.0,SK1\n"
+    reply = upload_file(lead("ann"), first + second)
+    expect reply.status() == 201 and tally_of(reply) == (2, 0, 1)
+  })
+}
+
+test "a later header is one of the 20,000 lines that a log may have" {
+  set_time_limit(120s)
+  with_server(() => {
+    first = readings(1, 10_000, scale: "C")
+    refusal = upload(first + header + readings(1, 10_000, scale: "D"))
+    expect refusal.status() == 413 and refusal.text_at("error") == "too_many_readings"
+    reply = upload(first + header + readings(1, 9_999, scale: "D"))
+    expect reply.status() == 201 and tally_of(reply) == (19_999, 0, 1)
+  })
+}

@@ -80,3 +80,19 @@ test "whatever the query, a figure is given only if all of it was understood" (
     }
   })
 }
+
+test "a query is checked before a category's name is" {
+  with_server(() => {
+    expect query_refusal("/categories/pilot/standard-mass?season=summer")
+      == "season: isn't a parameter of this route"
+  })
+}
+
+test "male_percent may have zeros in front, but can't be given twice" {
+  with_server(() => {
+    reply = anonymous().get("/adult-mass?male_percent=050")
+    expect reply.status() == 409
+    expect reply.int_at("male_percent") == 50 and reply.int_at("still_needed") == 60
+    expect anonymous().get("/adult-mass?male_percent=50&male_percent=50").status() == 400
+  })
+}

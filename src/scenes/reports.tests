@@ -1,7 +1,9 @@
 // The list of uploads, and the report on each one.
 import server/scenarios { anonymous }
 import ../main { with_server }
-import ./helpers { readings, row_on, upload }
+import ./helpers {
+  form_fields, header, lead, log_file, post_form, readings, report_on, row_on, upload,
+}
 
 with scenarios
 
@@ -76,5 +78,17 @@ test "a long list of rejections goes on to a second page" {
     expect first.int_at("rejections.size") == 500
     second = anonymous().get("/uploads/{id}?from={first.text_at("next")}")
     expect second.int_at("rejections.0.line") == 502 and second.json_at("next") == "null"
+  })
+}
+
+test "a long file name and a long rejected line are cut, but never inside a character" {
+  with_server(() => {
+    file = log_file("{header}x{"é".repeat(300)}\n", file_name: "é".repeat(200))
+    reply = post_form(lead("ann"), form_fields() + [file])
+    expect reply.status() == 201
+    report = report_on(reply.text_at("id"))
+    expect report.text_at("upload.file_name") == "é".repeat(127)
+    expect report.text_at("rejections.0.reason") == "malformed_line"
+    expect report.text_at("rejections.0.text") == "x" + "é".repeat(249)
   })
 }

@@ -3,8 +3,8 @@ import multipart
 import server/scenarios { anonymous }
 import ../main { with_server }
 import ./helpers {
-  form_fields, header, lead, log_file, men_counted, post_form, readings, tally_of, upload,
-  upload_file,
+  bad_log_message, form_fields, header, lead, log_file, men_counted, post_form, readings, tally_of,
+  upload, upload_file,
 }
 
 with scenarios
@@ -77,5 +77,30 @@ test "a second log that's sent as text isn't acknowledged and then ignored" {
     second = multipart.Part.field(each("log", "log2"), header + readings(2, 2))
     reply = post_form(lead("ann"), form_fields() + [log_file(header + readings(1, 1)), second])
     expect reply.status() == 400 and men_counted() == 0
+  })
+}
+
+test "an upload with several faults is told of the first" {
+  with_server(() => {
+    expect upload_file(lead("eve"), "no header", form_fields("x", "spring", "no")).status() == 401
+    for (fields, message) in [
+      (form_fields("x", "spring", "no"), "station must be an airport's code of 3 or 4 characters"),
+      (form_fields("OSL", "spring", "no"), "season must be summer or winter"),
+      (
+        form_fields("OSL", "winter", "no"),
+        "route_type must be domestic, regional, intercontinental or charter",
+      ),
+    ] {
+      refusal = upload_file(lead("ann"), "no header", fields)
+      expect refusal.status() == 400 and refusal.text_at("message") == message
+    }
+
+    expect bad_log_message("no header")
+      == "the log's first line must name the columns scale, reading, category and mass_kg, once each"
+
+    // This log has a look-alike too.
+    expect upload("007,1,M,80.0\n").status() == 201
+    expect bad_log_message("{header}7,1,M,80.0\nmass_kg\n")
+      == "line 3 seems to hold another log's header, so send each log by itself"
   })
 }

@@ -2,7 +2,10 @@
 import tasks
 import server/scenarios { anonymous, power_loss, start }
 import ../main { with_server }
-import ./helpers { form_fields, header, lead, men_counted, readings, tally_of, upload, upload_file }
+import ./helpers {
+  bad_log_message, form_fields, header, lead, men_counted, readings, report_on, tally_of, upload,
+  upload_file,
+}
 
 with scenarios
 
@@ -58,5 +61,30 @@ test "whatever fails, an upload keeps its record and its rejected lines along wi
       report = anonymous().get("/uploads/{listed.text_at("uploads.0.id")}")
       expect report.text_at("rejections.0.text") == "G1,3,M,0.0"
     }
+  })
+}
+
+test "a mass may have a sign and no digit before its point, but needs one after it" {
+  with_server(() => {
+    reply = upload("G1,1,B,.5\nG1,2,B,+7.0\nG1,3,B,+.0\nG1,4,B,7.\n")
+    expect tally_of(reply) == (2, 0, 2)
+    report = report_on(reply.text_at("id"))
+    expect ["0.line", "0.reason", "1.line", "1.reason"].map(
+      key => report.text_at("rejections.{key}")
+    ) == ["4", "too_light", "5", "bad_mass"]
+    expect anonymous().get("/categories").json_at("categories.3.mean_kg") == "3.75"
+  })
+}
+
+// A log of one reading, with this many columns after the usual four.
+fn wide_log(extra: Int) -> Text {
+  "{header.trim_end()}{",x".repeat(extra)}\nG1,1,M,80.0{",".repeat(extra)}\n"
+}
+
+test "a log may have 1,000 columns and no more" {
+  with_server(() => {
+    reply = upload_file(lead("ann"), wide_log(996))
+    expect reply.status() == 201 and tally_of(reply) == (1, 0, 0)
+    expect bad_log_message(wide_log(997)).starts_with("the log's first line must name the columns")
   })
 }

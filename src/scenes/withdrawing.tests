@@ -127,6 +127,20 @@ test "a withdrawal needs a lead, a reason and a standing upload, and a refusal c
   })
 }
 
+test "a bad reason is refused first, even if the upload is unknown or already withdrawn" {
+  with_server(() => {
+    ann = lead("ann")
+    expect withdraw_as(ann, "nothing", " ").status() == 400
+    expect withdraw_as(ann, "nothing").status() == 404
+
+    id = upload_id(readings(1, 1))
+    expect withdraw(id) == (1, 0, 0)
+    expect withdraw_as(ann, id, " ").status() == 400
+    again = withdraw_as(ann, id)
+    expect again.status() == 409 and again.text_at("error") == "already_withdrawn"
+  })
+}
+
 test "both pages mark a withdrawn upload with who, when and why, as text" {
   with_server(() => {
     (a, b) = (upload_id(readings(1, 1)), upload_id("G2,1,M,176.0\nG2,2,M,800.0\n"))
