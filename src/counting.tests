@@ -1,5 +1,7 @@
+import ./fixtures { header }
+
 fn count(edit state: State, upload_id: Str, readings: Str) -> Tally {
-  count_lines(edit state, upload_id, scale_log.parse("scale,reading,category,mass_kg\n{readings}"))
+  count_lines(edit state, upload_id, scale_log.parse(header + readings))
 }
 
 test "a reading is counted once, whether it comes again in its own log or in another" {
@@ -89,12 +91,12 @@ test "a log that's cut short and then sent whole counts each weighing once, as i
     ("note", "late"),
   ]
   columns.swap(each(0..5), 4)
-  header = columns.map(column => column.0).join(",")
+  names = columns.map(column => column.0).join(",")
   line = columns.map(column => column.1).join(",")
 
   var state = State {}
   cut = line.first_bytes(each(1..=line.size))
-  _ = count_lines(edit state, "cut", scale_log.parse("{header}\n{cut}"))
-  _ = count_lines(edit state, "whole", scale_log.parse("{header}\n{line}\n"))
+  _ = count_lines(edit state, "cut", scale_log.parse("{names}\n{cut}"))
+  _ = count_lines(edit state, "whole", scale_log.parse("{names}\n{line}\n"))
   expect Category.all.map(kind => state.sample(kind).sum) == [0, 0, 0, 124]
 }

@@ -1,8 +1,4 @@
-fn sample_of(masses: [Tenths]) -> Sample {
-  var sample = Sample {}
-  for mass in masses { sample = sample.adding(mass) }
-  sample
-}
+import ./fixtures { sample_of }
 
 test "the mean is shown to the nearest hundredth of a kilogram" {
   expect sample_of([]).mean_kg() is none

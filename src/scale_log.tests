@@ -1,4 +1,4 @@
-const header = "scale,reading,category,mass_kg\n"
+import ./fixtures { header }
 
 fn content_of(line: Str) -> Content { parse("{header}{line}")[0].content }
 

@@ -1,14 +1,5 @@
 import ./category { Tenths }
-
-// A sample in which each of these masses was weighed `times` times.
-fn sample_of(masses: [Tenths], times: Int = 1) -> Sample {
-  var weighed = Sample.empty()
-  for _ in 0..times {
-    for mass in masses { weighed = weighed.adding(mass) }
-  }
-
-  weighed
-}
+import ./fixtures { sample_of }
 
 test "a few weighings that agree don't set a standard mass" {
   expect verdict(sample_of([])) == :refused(30)

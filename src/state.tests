@@ -1,17 +1,6 @@
 // These tests break each rule in `State.rules` on purpose. The routes never do, so nothing else
 // would notice if a rule were weakened.
-
-fn upload_of(tally: Tally) -> Upload {
-  source = Source {
-    lead: "ann",
-    at: Moment.epoch(),
-    station: "OSL",
-    season: :winter,
-    route_type: :domestic,
-  }
-
-  Upload { source, file_name: "g1.csv", tally }
-}
+import ./fixtures { upload_of }
 
 // Adds an upload with one child of 30 kg, one rejected line and one repeat.
 fn add_upload(edit state: State, id: Str, number: Int, scale: scale_log.Scale = "G1") {

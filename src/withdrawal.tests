@@ -1,18 +1,10 @@
 import ./category { Category }
-import ./state { Rejection, Source, Tally }
+import ./fixtures { header, upload_of }
+import ./state { Rejection, Tally }
 
 fn send(edit state: State, id: Str, readings: Str) {
-  lines = scale_log.parse("scale,reading,category,mass_kg\n{readings}")
-  tally = counting.count_lines(edit state, id, lines)
-  source = Source {
-    lead: "ann",
-    at: Moment.epoch(),
-    station: "OSL",
-    season: :winter,
-    route_type: :domestic,
-  }
-
-  state.uploads.insert(id, Upload { source, file_name: "g1.csv", tally })
+  tally = counting.count_lines(edit state, id, scale_log.parse(header + readings))
+  state.uploads.insert(id, upload_of(tally))
 }
 
 fn take_back(edit state: State, id: Str) -> Effect {

@@ -2,13 +2,12 @@
 import json
 import multipart
 import server/scenarios { Reply, TestClient, anonymous, as_user }
+import ../fixtures { header }
 import ../main { token_of }
 
 pub fn lead(name: Str) -> TestClient {
   as_user(name).with_header("authorization", "Bearer {token_of(name)}")
 }
-
-pub const header = "scale,reading,category,mass_kg\n"
 
 // A log's lines for the numbers from `first` to `last`, which take these masses in turn.
 pub fn readings(

@@ -1,8 +1,9 @@
 // Logs that were joined into one file.
 import server/scenarios
+import ../fixtures { header }
 import ../main { with_server }
 import ./helpers {
-  bad_log_message, header, lead, men_counted, men_figures, readings, tally_of, upload, upload_file,
+  bad_log_message, lead, men_counted, men_figures, readings, tally_of, upload, upload_file,
   uploads_recorded,
 }
 

@@ -1,9 +1,10 @@
 // Scales whose names differ only by zeros in front.
 import tasks
 import server/scenarios { anonymous }
+import ../fixtures { header }
 import ../main { with_server }
 import ./helpers {
-  bad_log_message, header, men_counted, men_figures, readings, tally_of, upload, upload_id,
+  bad_log_message, men_counted, men_figures, readings, tally_of, upload, upload_id,
   uploads_recorded, withdraw,
 }
 

@@ -1,8 +1,9 @@
 // The dashboard and each upload's page. test/dashboard.mjs runs their scripts.
 import server/scenarios { anonymous }
+import ../fixtures { header }
 import ../main { with_server }
 import ./helpers {
-  form_fields, header, lead, log_file, post_form, readings, upload, upload_file, upload_id,
+  form_fields, lead, log_file, post_form, readings, upload, upload_file, upload_id,
 }
 
 with scenarios

@@ -1,9 +1,8 @@
 // The list of uploads, and the report on each one.
 import server/scenarios { anonymous }
+import ../fixtures { header }
 import ../main { with_server }
-import ./helpers {
-  form_fields, header, lead, log_file, post_form, readings, report_on, row_on, upload,
-}
+import ./helpers { form_fields, lead, log_file, post_form, readings, report_on, row_on, upload }
 
 with scenarios
 

@@ -1,10 +1,11 @@
 // Who may upload, and what the form has to hold.
 import multipart
 import server/scenarios { anonymous }
+import ../fixtures { header }
 import ../main { with_server }
 import ./helpers {
-  bad_log_message, form_fields, header, lead, log_file, men_counted, post_form, readings, tally_of,
-  upload, upload_file,
+  bad_log_message, form_fields, lead, log_file, men_counted, post_form, readings, tally_of, upload,
+  upload_file,
 }
 
 with scenarios

@@ -1,9 +1,10 @@
 // An upload's readings are counted once and kept, whatever else happens.
 import tasks
 import server/scenarios { anonymous, power_loss, start }
+import ../fixtures { header }
 import ../main { with_server }
 import ./helpers {
-  bad_log_message, form_fields, header, lead, men_counted, readings, report_on, tally_of, upload,
+  bad_log_message, form_fields, lead, men_counted, readings, report_on, tally_of, upload,
   upload_file,
 }
 

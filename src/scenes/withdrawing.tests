@@ -1,10 +1,11 @@
 // Withdrawing an upload.
 import tasks
 import server/scenarios { anonymous, kill, power_loss, start }
+import ../fixtures { header }
 import ../main { with_server }
 import ./helpers {
-  effect_of, form_fields, header, lead, men_counted, men_figures, readings, report_on, row_on,
-  tally_now, tally_of, upload, upload_file, upload_id, uploads_recorded, withdraw, withdraw_as,
+  effect_of, form_fields, lead, men_counted, men_figures, readings, report_on, row_on, tally_now,
+  tally_of, upload, upload_file, upload_id, uploads_recorded, withdraw, withdraw_as,
 }
 
 with scenarios
