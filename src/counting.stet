@@ -2,7 +2,7 @@
 import ./category { Category }
 import ./sample
 import ./scale_log { Line, Reading }
-import ./state { Duplicate, Rejection, samples_follow, State, Tally, Weighing }
+import ./state { Duplicate, LineKey, ReadingKey, Rejection, samples_follow, State, Tally, Weighing }
 
 // Adds each line to its category's sample or lists it as rejected, unless it was counted before.
 // A rejected line doesn't use up its reading's number, so a corrected log can still be counted.
@@ -133,12 +133,12 @@ spec fn is_new(state: State, line: Line) -> Bool {
   line.content is :reading(reading) and state.weighings.row((reading.scale, reading.number)) is none
 }
 
-spec fn has_key(line: Line, key: (Text, Int)) -> Bool {
+spec fn has_key(line: Line, key: ReadingKey) -> Bool {
   line.content is :reading(reading) and reading.scale == key.0 and reading.number == key.1
 }
 
 spec fn weighings_come_from(before: State, after: State, upload_id: Str, lines: [Line]) -> Bool {
-  every key: (Text, Int) {
+  every key: ReadingKey {
     if after.weighings.row(key) != before.weighings.row(key) {
       before.weighings.row(key) is none
         and after.weighings.row(key)?.upload_id == upload_id
@@ -152,7 +152,7 @@ spec fn weighings_come_from(before: State, after: State, upload_id: Str, lines: 
 }
 
 spec fn rejections_come_from(before: State, after: State, upload_id: Str, lines: [Line]) -> Bool {
-  every key: (Text, Int) {
+  every key: LineKey {
     if after.rejections.row(key) != before.rejections.row(key) {
       key.0 == upload_id and after.rejections.row(key) is some(rejection) and any line in lines {
         line.number == key.1 and is_rejected_as(after, line, rejection)

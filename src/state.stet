@@ -48,14 +48,20 @@ pub fn Upload.may_become(self, later: Upload) -> Bool {
     and (later.tally == @tally or not later.is_withdrawn())
 }
 
+// A reading is known by its scale and its number.
+pub type ReadingKey = (Text, Int)
+
+// A line is known by its upload's id and its line number.
+pub type LineKey = (Text, Int)
+
 pub data Weighing { category: Category, mass: Tenths, upload_id: Text }
   where category.is_plausible(mass)
 
 // `share` is an upload's id and a category's name. `digits` brings look-alike scales together.
 pub data WeighingIndexes { share: store.Index<(Text, Text)>, digits: store.Index<Text> }
 
-pub WeighingIndexes is store.Indexes<(Text, Int), Weighing> {
-  fn add_keys(edit self, key: (Text, Int), weighing: Weighing) {
+pub WeighingIndexes is store.Indexes<ReadingKey, Weighing> {
+  fn add_keys(edit self, key: ReadingKey, weighing: Weighing) {
     @share.add_amount((weighing.upload_id, weighing.category.name), weighing.mass)
     if scale_log.bare_digits(key.0) is some(digits) { @digits.add(digits) }
   }
@@ -65,26 +71,25 @@ pub WeighingIndexes is store.Indexes<(Text, Int), Weighing> {
 // `number_taken`. It's kept whole so that it can be judged again. Older uploads have none.
 pub data Duplicate { text: Text, reading: Reading }
 
-// `number` is a scale and a number.
-pub data DuplicateIndexes { number: store.Index<(Text, Int)> }
+pub data DuplicateIndexes { reading: store.Index<ReadingKey> }
 
-pub DuplicateIndexes is store.Indexes<(Text, Int), Duplicate> {
-  fn add_keys(edit self, _key: (Text, Int), duplicate: Duplicate) {
-    @number.add((duplicate.reading.scale, duplicate.reading.number))
+pub DuplicateIndexes is store.Indexes<LineKey, Duplicate> {
+  fn add_keys(edit self, _key: LineKey, duplicate: Duplicate) {
+    @reading.add((duplicate.reading.scale, duplicate.reading.number))
   }
 }
 
-type Weighings = store.Table<(Text, Int), Weighing, store.InMemory, WeighingIndexes>
-pub type Duplicates = store.Table<(Text, Int), Duplicate, store.InMemory, DuplicateIndexes>
+type Weighings = store.Table<ReadingKey, Weighing, store.InMemory, WeighingIndexes>
+pub type Duplicates = store.Table<LineKey, Duplicate, store.InMemory, DuplicateIndexes>
 
 pub data Rejection { text: Text, reason: Reason }
 
 pub type State {
-  pub uploads: store.Table<Text, Upload> = store.Table(),               // by id, oldest first
-  pub weighings: Weighings = store.Table(),                             // by scale and number
-  pub duplicates: Duplicates = store.Table(),                           // by upload and line
-  pub rejections: store.Table<(Text, Int), Rejection> = store.Table(),  // by upload and line
-  pub samples: store.Table<Text, Sample> = store.Table(),               // by the category's name
+  pub uploads: store.Table<Text, Upload> = store.Table(),  // by id, oldest first
+  pub weighings: Weighings = store.Table(),
+  pub duplicates: Duplicates = store.Table(),
+  pub rejections: store.Table<LineKey, Rejection> = store.Table(),
+  pub samples: store.Table<Text, Sample> = store.Table(),  // by the category's name
   pub withdrawal_count: Size = 0,
 }
 

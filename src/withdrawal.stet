@@ -8,11 +8,9 @@ import ./category { Category }
 import ./counting
 import ./scale_log { Line }
 import ./state {
-  Duplicate, Duplicates, samples_follow, tallies_follow, State, Upload, Weighing, Why, Withdrawal,
+  Duplicate, Duplicates, LineKey, ReadingKey, samples_follow, tallies_follow, State, Upload,
+  Weighing, Why, Withdrawal,
 }
-
-type Key = (Text, Int)    // a scale and a number
-type Place = (Text, Int)  // an upload's id and a line's number
 
 pub type Refusal = unknown_upload | already_withdrawn
 
@@ -38,7 +36,7 @@ pub fn withdraw(edit state: State, id: Str, by: Str, at: Moment, reason: Why) ->
 
   // Each of its numbers goes to the first line of another upload that has it, or else is free.
   claim if succeeds {
-    every key: Key {
+    every key: ReadingKey {
       if (old state).weighings.row(key)?.upload_id == id {
         is_handed_on(old state, state, id, key)
       } else {
@@ -49,7 +47,7 @@ pub fn withdraw(edit state: State, id: Str, by: Str, at: Moment, reason: Why) ->
 
   // The other uploads' lines with those numbers are judged again, and no other line is.
   claim if succeeds {
-    every place: Place {
+    every place: LineKey {
       if place.0 != id
           and (old state).duplicates.row(place) is some(duplicate)
           and (old state).weighings.row(key_of(duplicate))?.upload_id == id {
@@ -89,8 +87,8 @@ pub fn withdraw(edit state: State, id: Str, by: Str, at: Moment, reason: Why) ->
   hand_on_all(edit state, id, keys)
 }
 
-fn keys_counted_under(state: State, id: Str) -> List<Key> {
-  claim every key: Key {
+fn keys_counted_under(state: State, id: Str) -> List<ReadingKey> {
+  claim every key: ReadingKey {
     result.has(key) == (state.weighings.row(key)?.upload_id == id)
   }
 
@@ -98,7 +96,7 @@ fn keys_counted_under(state: State, id: Str) -> List<Key> {
     every i in 0..j { result[i] != result[j] }
   }
 
-  var keys = List<Key>()
+  var keys = List<ReadingKey>()
   for kind in Category.all {
     keys += state.weighings.all_with_key(it => it.share, (id, kind.name)).keys()
   }
@@ -107,13 +105,13 @@ fn keys_counted_under(state: State, id: Str) -> List<Key> {
 }
 
 fn forget_duplicates(edit duplicates: Duplicates, id: Str) {
-  claim every place: Place {
+  claim every place: LineKey {
     duplicates.row(place) == if place.0 == id { none } else { (old duplicates).row(place) }
   }
 
   places = duplicates.keys_in(:under(id))
   for at, gone in places {
-    invariant every place: Place {
+    invariant every place: LineKey {
       duplicates.row(place)
         == if places[..at].has(place) { none } else { (old duplicates).row(place) }
     }
@@ -123,8 +121,8 @@ fn forget_duplicates(edit duplicates: Duplicates, id: Str) {
 }
 
 // Hands on the numbers that were counted under upload `id`, whose own duplicates are gone.
-fn hand_on_all(edit state: State, id: Str, keys: [Key]) -> Effect {
-  proved require every place: Place {
+fn hand_on_all(edit state: State, id: Str, keys: [ReadingKey]) -> Effect {
+  proved require every place: LineKey {
     if place.0 == id { state.duplicates.row(place) is none }
   }
 
@@ -152,8 +150,8 @@ fn hand_on_all(edit state: State, id: Str, keys: [Key]) -> Effect {
 }
 
 // Removes a weighing, which it returns, and judges again each line that has its scale and number.
-fn hand_on(edit state: State, id: Str, key: Key) -> Weighing {
-  proved require every place: Place {
+fn hand_on(edit state: State, id: Str, key: ReadingKey) -> Weighing {
+  proved require every place: LineKey {
     if place.0 == id { state.duplicates.row(place) is none }
   }
 
@@ -165,7 +163,7 @@ fn hand_on(edit state: State, id: Str, key: Key) -> Weighing {
   places = places_with(state, key)
   for at, place in places {
     invariant keeps_books(old state, state, 1)
-    invariant every other: Key {
+    invariant every other: ReadingKey {
       if other != key {
         state.weighings.row(other) == (old state).weighings.row(other)
       }
@@ -177,7 +175,7 @@ fn hand_on(edit state: State, id: Str, key: Key) -> Weighing {
       is_counted_from(old state, state, key, places[0])
     }
 
-    invariant every each_place: Place {
+    invariant every each_place: LineKey {
       if places[..at].has(each_place) {
         (old state).duplicates.row(each_place) is some(duplicate)
           and is_judged(state, each_place, duplicate)
@@ -193,13 +191,13 @@ fn hand_on(edit state: State, id: Str, key: Key) -> Weighing {
 }
 
 // The duplicates that have this scale and number, in the order of their uploads and lines.
-fn places_with(state: State, key: Key) -> List<Place> {
-  claim every place: Place { result.has(place) == has_duplicate(state, place, key) }
+fn places_with(state: State, key: ReadingKey) -> List<LineKey> {
+  claim every place: LineKey { result.has(place) == has_duplicate(state, place, key) }
   claim every j in 0..result.size {
     every i in 0..j { result[i] < result[j] }
   }
 
-  state.duplicates.all_with_key(it => it.number, key).keys()
+  state.duplicates.all_with_key(it => it.reading, key).keys()
 }
 
 fn Effect.note(edit self, weighing: Weighing, successor: Weighing?) {
@@ -211,7 +209,7 @@ fn Effect.note(edit self, weighing: Weighing, successor: Weighing?) {
   }
 }
 
-fn remove_weighing(edit state: State, key: Key) -> Weighing {
+fn remove_weighing(edit state: State, key: ReadingKey) -> Weighing {
   weighing = state.weighings.get(key) else panic("the key came from this table")
   state.samples.put(weighing.category.name, state.sample(weighing.category).without(weighing.mass))
   state.weighings.remove(key)
@@ -219,12 +217,12 @@ fn remove_weighing(edit state: State, key: Key) -> Weighing {
 }
 
 // Takes back what was said of a duplicate, and judges it as if it had just been uploaded.
-fn judge_again(edit state: State, place: Place) {
+fn judge_again(edit state: State, place: LineKey) {
   claim if succeeds { keeps_books(old state, state, 0) }
   claim if succeeds {
     (old state).duplicates.row(place) is some(duplicate)
       and is_judged(state, place, duplicate)
-      and every key: Key {
+      and every key: ReadingKey {
         if key == key_of(duplicate) and (old state).weighings.row(key) is none {
           is_counted_from(old state, state, key, place)
         } else {
@@ -234,7 +232,7 @@ fn judge_again(edit state: State, place: Place) {
   }
 
   claim if succeeds {
-    every other: Place {
+    every other: LineKey {
       if other != place { is_untouched(old state, state, other) }
     }
   }

@@ -51,11 +51,11 @@ fn Drawn.text(self) -> Text {
 }
 
 // All that a reader can see of an upload.
-fn seen_of(state: State, id: Str) -> (Tally?, List<state.Share>, List<((Text, Int), Rejection)>) {
+fn seen_of(state: State, id: Str) -> (Tally?, List<state.Share>, List<(LineKey, Rejection)>) {
   (state.uploads.get(id)?.tally, state.shares(id), state.rejections.all().under(id).to_list())
 }
 
-fn counted_in(state: State) -> List<((Text, Int), Category, Int)> {
+fn counted_in(state: State) -> List<(ReadingKey, Category, Int)> {
   state.weighings.all().to_list().map(((key, weighing)) => (key, weighing.category, weighing.mass))
 }
 

@@ -1,9 +1,11 @@
 // What a withdrawal has to do. Only claims use this.
 part of withdrawal
 
-spec fn key_of(duplicate: Duplicate) -> Key { (duplicate.reading.scale, duplicate.reading.number) }
+spec fn key_of(duplicate: Duplicate) -> ReadingKey {
+  (duplicate.reading.scale, duplicate.reading.number)
+}
 
-spec fn has_duplicate(state: State, place: Place, key: Key) -> Bool {
+spec fn has_duplicate(state: State, place: LineKey, key: ReadingKey) -> Bool {
   state.duplicates.row(place) is some(duplicate) and key_of(duplicate) == key
 }
 
@@ -12,7 +14,7 @@ spec fn agree(weighing: Weighing, duplicate: Duplicate) -> Bool {
 }
 
 // Whether the line that was a duplicate at `place` is now the weighing with this scale and number.
-spec fn is_counted_from(before: State, after: State, key: Key, place: Place) -> Bool {
+spec fn is_counted_from(before: State, after: State, key: ReadingKey, place: LineKey) -> Bool {
   before.duplicates.row(place) is some(duplicate)
     and key_of(duplicate) == key
     and after.weighings.row(key) is some(weighing)
@@ -23,13 +25,13 @@ spec fn is_counted_from(before: State, after: State, key: Key, place: Place) -> 
 
 // Whether the number went to the first line that has it outside upload `id`, or is free if none
 // does.
-spec fn is_handed_on(before: State, after: State, id: Str, key: Key) -> Bool {
+spec fn is_handed_on(before: State, after: State, id: Str, key: ReadingKey) -> Bool {
   if after.weighings.row(key) is none {
-    return every place: Place { place.0 == id or not has_duplicate(before, place, key) }
+    return every place: LineKey { place.0 == id or not has_duplicate(before, place, key) }
   }
 
-  any first: Place {
-    first.0 != id and is_counted_from(before, after, key, first) and every place: Place {
+  any first: LineKey {
+    first.0 != id and is_counted_from(before, after, key, first) and every place: LineKey {
       if place.0 != id and has_duplicate(before, place, key) { first <= place }
     }
   }
@@ -37,7 +39,7 @@ spec fn is_handed_on(before: State, after: State, id: Str, key: Key) -> Bool {
 
 // Whether a standing upload's line is listed as rejected just if it differs from what's counted,
 // and can be judged again unless it's what's counted.
-spec fn is_judged(state: State, place: Place, duplicate: Duplicate) -> Bool {
+spec fn is_judged(state: State, place: LineKey, duplicate: Duplicate) -> Bool {
   weighing = state.weighings.row(key_of(duplicate)) else return false
   is_listed_rightly = match state.rejections.row(place) {
     none => agree(weighing, duplicate)
@@ -54,21 +56,21 @@ spec fn is_judged(state: State, place: Place, duplicate: Duplicate) -> Bool {
   is_listed_rightly and is_kept and not state.is_withdrawn(place.0)
 }
 
-spec fn is_untouched(before: State, after: State, place: Place) -> Bool {
+spec fn is_untouched(before: State, after: State, place: LineKey) -> Bool {
   after.duplicates.row(place) == before.duplicates.row(place)
     and after.rejections.row(place) == before.rejections.row(place)
 }
 
 // Whether these numbers were handed on, and no other weighing or line was touched.
-spec fn has_handed_on(before: State, after: State, id: Str, keys: [Key]) -> Bool {
-  (every key: Key {
+spec fn has_handed_on(before: State, after: State, id: Str, keys: [ReadingKey]) -> Bool {
+  (every key: ReadingKey {
     if keys.has(key) {
       is_handed_on(before, after, id, key)
     } else {
       after.weighings.row(key) == before.weighings.row(key)
     }
   })
-    and every place: Place {
+    and every place: LineKey {
       if before.duplicates.row(place) is some(duplicate) and keys.has(key_of(duplicate)) {
         is_judged(after, place, duplicate)
       } else {
