@@ -2,7 +2,7 @@
 import ./category { Category }
 import ./sample
 import ./scale_log { Line, Reading }
-import ./state { Duplicate, LineKey, ReadingKey, Rejection, samples_follow, State, Tally, Weighing }
+import ./state { Contender, LineKey, ReadingKey, Rejection, samples_follow, State, Tally, Weighing }
 
 // Adds each line to its category's sample or lists it as rejected, unless it was counted before.
 // A rejected line doesn't use up its reading's number, so a corrected log can still be counted.
@@ -84,7 +84,7 @@ pub fn count_lines(edit state: State, upload_id: Str, lines: [Line]) -> Tally {
 
     is_weighing = judge(edit state, upload_id, line, edit tally)
     if not is_weighing and line.content is :reading(reading) {
-      state.duplicates.insert((upload_id, line.number), Duplicate { text: line.text, reading })
+      state.contenders.insert((upload_id, line.number), Contender { text: line.text, reading })
     }
   }
 
@@ -123,7 +123,7 @@ spec fn is_listed(state: State, upload_id: Str, line: Line) -> Bool {
 
 spec fn is_kept(state: State, upload_id: Str, line: Line) -> Bool {
   :reading(reading) = line.content else return true
-  state.duplicates.row((upload_id, line.number)) == Duplicate { text: line.text, reading }
+  state.contenders.row((upload_id, line.number)) == Contender { text: line.text, reading }
     or (is_counted(state, line)
       and state.weighings.row((reading.scale, reading.number))?.upload_id == upload_id)
 }

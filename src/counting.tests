@@ -34,9 +34,9 @@ test "a rejected reading can be corrected in a later log, and stays on the list"
 test "a repeat and a line whose number is taken are kept as they were written, and no other is" {
   var state = State {}
   _ = count(edit state, "a", "G1,1,M,80.0\ng1,01,M,80.0\nG1,1,M,800.0\nG1,2,M,80.0\nG1,2,F,60.0")
-  expect state.duplicates.all().keys() == [("a", 3), ("a", 6)]
-  expect state.duplicates.get(("a", 3))?.text == "g1,01,M,80.0"
-  expect state.duplicates.get(("a", 6))?.reading
+  expect state.contenders.all().keys() == [("a", 3), ("a", 6)]
+  expect state.contenders.get(("a", 3))?.text == "g1,01,M,80.0"
+  expect state.contenders.get(("a", 6))?.reading
     == Reading { scale: "G1", number: 2, category: :adult_female, mass: 600 }
 }
 

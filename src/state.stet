@@ -67,33 +67,34 @@ pub WeighingIndexes is store.Indexes<ReadingKey, Weighing> {
   }
 }
 
-// A valid line whose scale and number were already counted, so it's a repeat or was rejected as
-// `number_taken`. It's kept whole so that it can be judged again. Older uploads have none.
-pub data Duplicate { text: Text, reading: Reading }
+// A valid line whose scale and number were already counted. It's either a repeat, or a *clash*,
+// which was rejected as `number_taken`. It's kept whole, since it may take that weighing's place
+// after a withdrawal. Older uploads have none.
+pub data Contender { text: Text, reading: Reading }
 
-pub data DuplicateIndexes { reading: store.Index<ReadingKey> }
+pub data ContenderIndexes { reading: store.Index<ReadingKey> }
 
-pub DuplicateIndexes is store.Indexes<LineKey, Duplicate> {
-  fn add_keys(edit self, _key: LineKey, duplicate: Duplicate) {
-    @reading.add((duplicate.reading.scale, duplicate.reading.number))
+pub ContenderIndexes is store.Indexes<LineKey, Contender> {
+  fn add_keys(edit self, _key: LineKey, contender: Contender) {
+    @reading.add((contender.reading.scale, contender.reading.number))
   }
 }
 
 type Weighings = store.Table<ReadingKey, Weighing, store.InMemory, WeighingIndexes>
-pub type Duplicates = store.Table<LineKey, Duplicate, store.InMemory, DuplicateIndexes>
+pub type Contenders = store.Table<LineKey, Contender, store.InMemory, ContenderIndexes>
 
 pub data Rejection { text: Text, reason: Reason }
 
 pub type State {
   pub uploads: store.Table<Text, Upload> = store.Table(),  // by id, oldest first
   pub weighings: Weighings = store.Table(),
-  pub duplicates: Duplicates = store.Table(),
+  pub contenders: Contenders = store.Table(),
   pub rejections: store.Table<LineKey, Rejection> = store.Table(),
   pub samples: store.Table<Text, Sample> = store.Table(),  // by the category's name
   pub withdrawal_count: Size = 0,
 }
 
-pub State is store.Tables
+pub State is store.Tables { contenders as "duplicates" }
 
 pub const database = saved_state.Database<State>.new()
 
@@ -165,7 +166,7 @@ pub State is saved_state.Stored {
   // This runs after every change. If a rule is broken, nothing is saved.
   fn rules(before: State, after: State, edit tx: Tx) {
     // A new table won't compile until it's listed here.
-    State { uploads, weighings, duplicates, rejections, samples: _, withdrawal_count } = after
+    State { uploads, weighings, contenders, rejections, samples: _, withdrawal_count } = after
 
     withdrawals_match = uploads.total_change(before.uploads, upload => Int(upload.is_withdrawn()))
       == i128(withdrawal_count) - i128(before.withdrawal_count)
@@ -174,7 +175,7 @@ pub State is saved_state.Stored {
 
     only_added_to = withdrawal_count > before.withdrawal_count
       or (weighings.all_old_rows(before.weighings, _ => false)
-        and duplicates.all_old_rows(before.duplicates, _ => false)
+        and contenders.all_old_rows(before.contenders, _ => false)
         and rejections.all_old_rows(before.rejections, _ => false)
         and uploads.all_old_rows(before.uploads, _ => false))
     kept_only_added_to =
@@ -195,12 +196,12 @@ pub State is saved_state.Stored {
     kept_uploads_stay = tx.keeps_rule("an upload and its withdrawal stay on record", uploads_stay)
     proved require kept_uploads_stay
 
-    // An older upload has no duplicates, so its lines stay.
+    // An older upload has no contenders, so its lines stay.
     lines_stay = rejections.all_changes(before.rejections, (place, was, _) => {
-      not after.is_withdrawn(place.0) and (was is none or before.duplicates.has(place))
+      not after.is_withdrawn(place.0) and (was is none or before.contenders.has(place))
     })
 
-    kept_lines_stay = tx.keeps_rule("only a standing upload's duplicates are relisted", lines_stay)
+    kept_lines_stay = tx.keeps_rule("only a standing upload's contenders are relisted", lines_stay)
     proved require kept_lines_stay
 
     samples_match = adds_up(before, after, _ => 1, totals => totals.count)

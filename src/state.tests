@@ -6,7 +6,7 @@ import ./fixtures { upload_of }
 fn add_upload(edit state: State, id: Str, number: Int, scale: scale_log.Scale = "G1") {
   state.uploads.insert(id, upload_of(Tally { counted: 1, repeated: 1, rejected: 1 }))
   reading = Reading { scale, number, category: :child, mass: 300 }
-  state.duplicates.insert((id, 4), Duplicate { text: "{scale},{number},C,30.0", reading })
+  state.contenders.insert((id, 4), Contender { text: "{scale},{number},C,30.0", reading })
   state.weighings.insert((scale, number), Weighing { category: :child, mass: 300, upload_id: id })
   state.rejections.insert((id, 3), Rejection { text: "?", reason: :malformed_line })
   state.samples.put("child", state.sample(:child).adding(300))
@@ -29,7 +29,7 @@ test "an honest upload breaks no rule" {
 
 test "only a withdrawal edits or removes what's recorded" {
   rule = "only a withdrawal edits or removes what's recorded"
-  expect rule_broken_by(state => state.duplicates.remove(("a", 4))) == rule
+  expect rule_broken_by(state => state.contenders.remove(("a", 4))) == rule
   expect rule_broken_by(state => state.weighings.remove(("G1", 1))) == rule
   expect rule_broken_by(state => state.rejections.remove(("a", 3))) == rule
   expect rule_broken_by(state => state.uploads.put("a", upload_of(Tally {}))) == rule
@@ -98,7 +98,7 @@ fn withdraw(edit state: State, id: Str, number: Int) {
   expect state.uploads.update(id, upload => { upload.withdrawal = withdrawal })
   state.withdrawal_count += 1
   state.weighings.remove(("G1", number))
-  state.duplicates.remove((id, 4))
+  state.contenders.remove((id, 4))
   state.samples.put("child", state.sample(:child).without(300))
 }
 
@@ -148,8 +148,8 @@ test "an upload and its withdrawal stay on record" {
   }) == rule
 }
 
-test "only a standing upload's duplicates are relisted" {
-  rule = "only a standing upload's duplicates are relisted"
+test "only a standing upload's contenders are relisted" {
+  rule = "only a standing upload's contenders are relisted"
   clash = Rejection { text: "?", reason: :number_taken }
   for id in ["a", "b", "c"] {
     expect rule_broken_in_withdrawal(state => state.rejections.remove((id, 3))) == rule

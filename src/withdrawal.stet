@@ -8,7 +8,7 @@ import ./category { Category }
 import ./counting
 import ./scale_log { Line }
 import ./state {
-  Duplicate, Duplicates, LineKey, ReadingKey, samples_follow, tallies_follow, State, Upload,
+  Contender, Contenders, LineKey, ReadingKey, samples_follow, tallies_follow, State, Upload,
   Weighing, Why, Withdrawal,
 }
 
@@ -49,9 +49,9 @@ pub fn withdraw(edit state: State, id: Str, by: Str, at: Moment, reason: Why) ->
   claim if succeeds {
     every place: LineKey {
       if place.0 != id
-          and (old state).duplicates.row(place) is some(duplicate)
-          and (old state).weighings.row(key_of(duplicate))?.upload_id == id {
-        is_judged(state, place, duplicate)
+          and (old state).contenders.row(place) is some(contender)
+          and (old state).weighings.row(key_of(contender))?.upload_id == id {
+        is_judged(state, place, contender)
       } else {
         state.rejections.row(place) == (old state).rejections.row(place)
       }
@@ -80,7 +80,7 @@ pub fn withdraw(edit state: State, id: Str, by: Str, at: Moment, reason: Why) ->
   withdrawal = Withdrawal { by, at, reason, shares: state.shares(id) }
   state.uploads.put(id, Upload { ..upload, withdrawal })
   state.withdrawal_count += 1
-  forget_duplicates(edit state.duplicates, id)
+  forget_contenders(edit state.contenders, id)
 
   keys = keys_counted_under(state, id)
   if keys.size != upload.tally.counted { panic("an upload's tally counts its weighings") }
@@ -104,26 +104,26 @@ fn keys_counted_under(state: State, id: Str) -> List<ReadingKey> {
   keys
 }
 
-fn forget_duplicates(edit duplicates: Duplicates, id: Str) {
+fn forget_contenders(edit contenders: Contenders, id: Str) {
   claim every place: LineKey {
-    duplicates.row(place) == if place.0 == id { none } else { (old duplicates).row(place) }
+    contenders.row(place) == if place.0 == id { none } else { (old contenders).row(place) }
   }
 
-  places = duplicates.keys_in(:under(id))
+  places = contenders.keys_in(:under(id))
   for at, gone in places {
     invariant every place: LineKey {
-      duplicates.row(place)
-        == if places[..at].has(place) { none } else { (old duplicates).row(place) }
+      contenders.row(place)
+        == if places[..at].has(place) { none } else { (old contenders).row(place) }
     }
 
-    duplicates.remove(gone)
+    contenders.remove(gone)
   }
 }
 
-// Hands on the numbers that were counted under upload `id`, whose own duplicates are gone.
+// Hands on the numbers that were counted under upload `id`, whose own contenders are gone.
 fn hand_on_all(edit state: State, id: Str, keys: [ReadingKey]) -> Effect {
   proved require every place: LineKey {
-    if place.0 == id { state.duplicates.row(place) is none }
+    if place.0 == id { state.contenders.row(place) is none }
   }
 
   proved require every j in 0..keys.size {
@@ -152,7 +152,7 @@ fn hand_on_all(edit state: State, id: Str, keys: [ReadingKey]) -> Effect {
 // Removes a weighing, which it returns, and judges again each line that has its scale and number.
 fn hand_on(edit state: State, id: Str, key: ReadingKey) -> Weighing {
   proved require every place: LineKey {
-    if place.0 == id { state.duplicates.row(place) is none }
+    if place.0 == id { state.contenders.row(place) is none }
   }
 
   claim if succeeds { (old state).weighings.row(key) == result }
@@ -177,8 +177,8 @@ fn hand_on(edit state: State, id: Str, key: ReadingKey) -> Weighing {
 
     invariant every each_place: LineKey {
       if places[..at].has(each_place) {
-        (old state).duplicates.row(each_place) is some(duplicate)
-          and is_judged(state, each_place, duplicate)
+        (old state).contenders.row(each_place) is some(contender)
+          and is_judged(state, each_place, contender)
       } else {
         is_untouched(old state, state, each_place)
       }
@@ -190,14 +190,14 @@ fn hand_on(edit state: State, id: Str, key: ReadingKey) -> Weighing {
   weighing
 }
 
-// The duplicates that have this scale and number, in the order of their uploads and lines.
+// The contenders that have this scale and number, in the order of their uploads and lines.
 fn places_with(state: State, key: ReadingKey) -> List<LineKey> {
-  claim every place: LineKey { result.has(place) == has_duplicate(state, place, key) }
+  claim every place: LineKey { result.has(place) == has_contender(state, place, key) }
   claim every j in 0..result.size {
     every i in 0..j { result[i] < result[j] }
   }
 
-  state.duplicates.all_with_key(it => it.reading, key).keys()
+  state.contenders.all_with_key(it => it.reading, key).keys()
 }
 
 fn Effect.note(edit self, weighing: Weighing, successor: Weighing?) {
@@ -216,14 +216,14 @@ fn remove_weighing(edit state: State, key: ReadingKey) -> Weighing {
   weighing
 }
 
-// Takes back what was said of a duplicate, and judges it as if it had just been uploaded.
+// Takes back what was said of a contender, and judges it as if it had just been uploaded.
 fn judge_again(edit state: State, place: LineKey) {
   claim if succeeds { keeps_books(old state, state, 0) }
   claim if succeeds {
-    (old state).duplicates.row(place) is some(duplicate)
-      and is_judged(state, place, duplicate)
+    (old state).contenders.row(place) is some(contender)
+      and is_judged(state, place, contender)
       and every key: ReadingKey {
-        if key == key_of(duplicate) and (old state).weighings.row(key) is none {
+        if key == key_of(contender) and (old state).weighings.row(key) is none {
           is_counted_from(old state, state, key, place)
         } else {
           state.weighings.row(key) == (old state).weighings.row(key)
@@ -238,9 +238,9 @@ fn judge_again(edit state: State, place: LineKey) {
   }
 
   (id, number) = place
-  Duplicate { text, reading } = state.duplicates.get(place) else panic("its place was just found")
+  Contender { text, reading } = state.contenders.get(place) else panic("its place was just found")
   var upload = state.uploads.get(id) else panic("an upload is never removed")
-  if upload.is_withdrawn() { panic("a withdrawn upload has no duplicates") }
+  if upload.is_withdrawn() { panic("a withdrawn upload has no contenders") }
 
   if state.rejections.has(place) {
     state.rejections.remove(place)
@@ -251,6 +251,6 @@ fn judge_again(edit state: State, place: LineKey) {
 
   line = Line { number, text, content: :reading(reading) }
   is_weighing = counting.judge(edit state, id, line, edit upload.tally)
-  if is_weighing { state.duplicates.remove(place) }
+  if is_weighing { state.contenders.remove(place) }
   state.uploads.put(id, upload)
 }

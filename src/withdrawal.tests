@@ -88,7 +88,7 @@ test "the survey is always what the standing uploads alone would have made it" (
     var alone = State {}
     for (id, readings) in standing { send(edit alone, id, readings) }
     expect state.weighings.all().to_list() == alone.weighings.all().to_list()
-    expect state.duplicates.all().to_list() == alone.duplicates.all().to_list()
+    expect state.contenders.all().to_list() == alone.contenders.all().to_list()
     for kind in Category.all {
       (totals, expected) = (state.sample(kind), alone.sample(kind))
       expect totals.count == expected.count and totals.sum == expected.sum

@@ -1,63 +1,63 @@
 // What a withdrawal has to do. Only claims use this.
 part of withdrawal
 
-spec fn key_of(duplicate: Duplicate) -> ReadingKey {
-  (duplicate.reading.scale, duplicate.reading.number)
+spec fn key_of(contender: Contender) -> ReadingKey {
+  (contender.reading.scale, contender.reading.number)
 }
 
-spec fn has_duplicate(state: State, place: LineKey, key: ReadingKey) -> Bool {
-  state.duplicates.row(place) is some(duplicate) and key_of(duplicate) == key
+spec fn has_contender(state: State, place: LineKey, key: ReadingKey) -> Bool {
+  state.contenders.row(place) is some(contender) and key_of(contender) == key
 }
 
-spec fn agree(weighing: Weighing, duplicate: Duplicate) -> Bool {
-  weighing.category == duplicate.reading.category and weighing.mass == duplicate.reading.mass
+spec fn agree(weighing: Weighing, contender: Contender) -> Bool {
+  weighing.category == contender.reading.category and weighing.mass == contender.reading.mass
 }
 
-// Whether the line that was a duplicate at `place` is now the weighing with this scale and number.
+// Whether the line that was a contender at `place` is now the weighing with this scale and number.
 spec fn is_counted_from(before: State, after: State, key: ReadingKey, place: LineKey) -> Bool {
-  before.duplicates.row(place) is some(duplicate)
-    and key_of(duplicate) == key
+  before.contenders.row(place) is some(contender)
+    and key_of(contender) == key
     and after.weighings.row(key) is some(weighing)
-    and agree(weighing, duplicate)
+    and agree(weighing, contender)
     and weighing.upload_id == place.0
-    and after.duplicates.row(place) is none
+    and after.contenders.row(place) is none
 }
 
 // Whether the number went to the first line that has it outside upload `id`, or is free if none
 // does.
 spec fn is_handed_on(before: State, after: State, id: Str, key: ReadingKey) -> Bool {
   if after.weighings.row(key) is none {
-    return every place: LineKey { place.0 == id or not has_duplicate(before, place, key) }
+    return every place: LineKey { place.0 == id or not has_contender(before, place, key) }
   }
 
   any first: LineKey {
     first.0 != id and is_counted_from(before, after, key, first) and every place: LineKey {
-      if place.0 != id and has_duplicate(before, place, key) { first <= place }
+      if place.0 != id and has_contender(before, place, key) { first <= place }
     }
   }
 }
 
 // Whether a standing upload's line is listed as rejected just if it differs from what's counted,
 // and can be judged again unless it's what's counted.
-spec fn is_judged(state: State, place: LineKey, duplicate: Duplicate) -> Bool {
-  weighing = state.weighings.row(key_of(duplicate)) else return false
+spec fn is_judged(state: State, place: LineKey, contender: Contender) -> Bool {
+  weighing = state.weighings.row(key_of(contender)) else return false
   is_listed_rightly = match state.rejections.row(place) {
-    none => agree(weighing, duplicate)
-    some(rejection) => not agree(weighing, duplicate)
-      and rejection.text == duplicate.text
+    none => agree(weighing, contender)
+    some(rejection) => not agree(weighing, contender)
+      and rejection.text == contender.text
       and rejection.reason == :number_taken
   }
 
-  is_kept = match state.duplicates.row(place) {
-    none => weighing.upload_id == place.0 and agree(weighing, duplicate)
-    some(kept) => kept == duplicate
+  is_kept = match state.contenders.row(place) {
+    none => weighing.upload_id == place.0 and agree(weighing, contender)
+    some(kept) => kept == contender
   }
 
   is_listed_rightly and is_kept and not state.is_withdrawn(place.0)
 }
 
 spec fn is_untouched(before: State, after: State, place: LineKey) -> Bool {
-  after.duplicates.row(place) == before.duplicates.row(place)
+  after.contenders.row(place) == before.contenders.row(place)
     and after.rejections.row(place) == before.rejections.row(place)
 }
 
@@ -71,8 +71,8 @@ spec fn has_handed_on(before: State, after: State, id: Str, keys: [ReadingKey]) 
     }
   })
     and every place: LineKey {
-      if before.duplicates.row(place) is some(duplicate) and keys.has(key_of(duplicate)) {
-        is_judged(after, place, duplicate)
+      if before.contenders.row(place) is some(contender) and keys.has(key_of(contender)) {
+        is_judged(after, place, contender)
       } else {
         is_untouched(before, after, place)
       }
