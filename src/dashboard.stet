@@ -8,7 +8,7 @@ import server/verbs { Verbs }
 import ./adult_mass { Percent }
 import ./results { AdultFigures, Figures }
 import ./sample { MeanKg }
-import ./state { database, RouteType, Season, Share }
+import ./state { database, RouteType, Season, Subtotal }
 import ./uploads { Listing, RejectedLine, Report, Summary, Wanted, Withdrawn }
 
 const javascript: Literal = "text/javascript; charset=utf-8"
@@ -224,7 +224,7 @@ fn report_section(report: Report) -> Html {
     <h2>Counted under this upload</h2>
     <table>
     <tr><th>Category</th><th class="number">Weighings</th><th class="number">Mean</th></tr>
-    {report.categories.map(share => share_row(share))}
+    {report.categories.map(subtotal => subtotal_row(subtotal))}
     </table>
     <h2>Rejected lines</h2>
     <table>
@@ -248,10 +248,10 @@ fn withdrawal_form(id: Str) -> Html {
     """
 }
 
-fn share_row(share: Share) -> Html {
+fn subtotal_row(subtotal: Subtotal) -> Html {
   """
-    <tr><th>{share.category.title}</th><td class="number">{share.count.with_commas()}</td>
-    <td class="number">{mean_text(share.mean_kg)}</td></tr>
+    <tr><th>{subtotal.category.title}</th><td class="number">{subtotal.count.with_commas()}</td>
+    <td class="number">{mean_text(subtotal.mean_kg)}</td></tr>
     """
 }
 

@@ -21,14 +21,15 @@ pub data Tally { counted: Size = 0, repeated: Size = 0, rejected: Size = 0 }
 fn Tally.lines(self) -> Int { @counted + @repeated + @rejected }
 
 // The weighings that are counted under one upload, in one category.
-pub data Share { category: Category, count: Int, mean_kg: MeanKg? }
-pub Share is Json { writes_null = true }
+pub data Subtotal { category: Category, count: Int, mean_kg: MeanKg? }
+pub Subtotal is Json { writes_null = true }
 
 // A lead's reason for withdrawing an upload.
 pub type Why = Text where 1 <= it.char_count() <= 500
 
-// `shares` are the upload's from just before, since its weighings are gone.
-pub data Withdrawal { by: Text, at: Moment, reason: Why, shares: List<Share> }
+// `subtotals` are the upload's from just before, since its weighings are gone.
+pub data Withdrawal { by: Text, at: Moment, reason: Why, subtotals: List<Subtotal> }
+pub Withdrawal is store.Row { subtotals as "shares" }
 
 // An upload is *standing* until it's withdrawn.
 pub data Upload { source: Source, file_name: Text, tally: Tally, withdrawal: Withdrawal? = none }
@@ -57,12 +58,12 @@ pub type LineKey = (Text, Int)
 pub data Weighing { category: Category, mass: Tenths, upload_id: Text }
   where category.is_plausible(mass)
 
-// `share` is an upload's id and a category's name. `digits` brings look-alike scales together.
-pub data WeighingIndexes { share: store.Index<(Text, Text)>, digits: store.Index<Text> }
+// `subtotal` is an upload's id and a category's name. `digits` brings look-alike scales together.
+pub data WeighingIndexes { subtotal: store.Index<(Text, Text)>, digits: store.Index<Text> }
 
 pub WeighingIndexes is store.Indexes<ReadingKey, Weighing> {
   fn add_keys(edit self, key: ReadingKey, weighing: Weighing) {
-    @share.add_amount((weighing.upload_id, weighing.category.name), weighing.mass)
+    @subtotal.add_amount((weighing.upload_id, weighing.category.name), weighing.mass)
     if scale_log.bare_digits(key.0) is some(digits) { @digits.add(digits) }
   }
 }
@@ -109,12 +110,12 @@ pub fn State.is_withdrawn(self, upload_id: Str) -> Bool {
 }
 
 // What's counted under an upload, in each category, or what was until it was withdrawn.
-pub fn State.shares(self, upload_id: Str) -> List<Share> {
-  if @uploads.get(upload_id)?.withdrawal is some(withdrawal) { return withdrawal.shares }
+pub fn State.subtotals(self, upload_id: Str) -> List<Subtotal> {
+  if @uploads.get(upload_id)?.withdrawal is some(withdrawal) { return withdrawal.subtotals }
   Category.all.map(kind => {
-    count = @weighings.count_by(it => it.share, (upload_id, kind.name))
-    sum = @weighings.sum_by(it => it.share, (upload_id, kind.name))
-    Share { category: kind, count, mean_kg: sample.mean_kg_of(count, sum) }
+    count = @weighings.count_by(it => it.subtotal, (upload_id, kind.name))
+    sum = @weighings.sum_by(it => it.subtotal, (upload_id, kind.name))
+    Subtotal { category: kind, count, mean_kg: sample.mean_kg_of(count, sum) }
   })
 }
 
@@ -229,7 +230,7 @@ pub State is saved_state.Stored {
 
     are_counted = uploads.all_changes(before.uploads, (id, _, upload) => {
       upload?.counted_now()
-        == Category.all.sum(kind => { weighings.count_by(it => it.share, (id, kind.name)) })
+        == Category.all.sum(kind => { weighings.count_by(it => it.subtotal, (id, kind.name)) })
     })
 
     tx.guard_rule("an upload's weighings are counted under it while it stands", are_counted)

@@ -92,7 +92,7 @@ fn withdraw(edit state: State, id: Str, number: Int) {
     by: "bo",
     at: Moment.epoch(),
     reason: "Faulty",
-    shares: state.shares(id),
+    subtotals: state.subtotals(id),
   }
 
   expect state.uploads.update(id, upload => { upload.withdrawal = withdrawal })

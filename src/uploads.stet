@@ -10,7 +10,7 @@ import ./counting
 import ./look_alikes { LookAlikes }
 import ./sample { SampleFull }
 import ./scale_log { Line, Reason }
-import ./state { database, RouteType, Season, Share, Source, State, Station, Upload, Why }
+import ./state { database, RouteType, Season, Subtotal, Source, State, Station, Upload, Why }
 import ./turns
 import ./withdrawal { Effect, Refusal }
 
@@ -91,7 +91,7 @@ pub data RejectedLine { line: Int, text: Text, reason: Reason, explanation: Text
 
 pub data Report {
   upload: Summary,
-  categories: List<Share>,
+  categories: List<Subtotal>,
   rejections: List<RejectedLine>,
   next: Text?,
 }
@@ -110,7 +110,7 @@ pub fn report(state: State, id: Str, from: Str) -> Report {
 
   Report {
     upload: summary_of(id, upload),
-    categories: state.shares(id),
+    categories: state.subtotals(id),
     rejections: page.items,
     next: page.next,
   }

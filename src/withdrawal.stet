@@ -77,7 +77,7 @@ pub fn withdraw(edit state: State, id: Str, by: Str, at: Moment, reason: Why) ->
   upload = state.uploads.get(id) else fail Refusal.unknown_upload
   if upload.is_withdrawn() { fail Refusal.already_withdrawn }
 
-  withdrawal = Withdrawal { by, at, reason, shares: state.shares(id) }
+  withdrawal = Withdrawal { by, at, reason, subtotals: state.subtotals(id) }
   state.uploads.put(id, Upload { ..upload, withdrawal })
   state.withdrawal_count += 1
   forget_contenders(edit state.contenders, id)
@@ -98,7 +98,7 @@ fn keys_counted_under(state: State, id: Str) -> List<ReadingKey> {
 
   var keys = List<ReadingKey>()
   for kind in Category.all {
-    keys += state.weighings.all_with_key(it => it.share, (id, kind.name)).keys()
+    keys += state.weighings.all_with_key(it => it.subtotal, (id, kind.name)).keys()
   }
 
   keys

@@ -51,8 +51,8 @@ fn Drawn.text(self) -> Text {
 }
 
 // All that a reader can see of an upload.
-fn seen_of(state: State, id: Str) -> (Tally?, List<state.Share>, List<(LineKey, Rejection)>) {
-  (state.uploads.get(id)?.tally, state.shares(id), state.rejections.all().under(id).to_list())
+fn seen_of(state: State, id: Str) -> (Tally?, List<state.Subtotal>, List<(LineKey, Rejection)>) {
+  (state.uploads.get(id)?.tally, state.subtotals(id), state.rejections.all().under(id).to_list())
 }
 
 fn counted_in(state: State) -> List<(ReadingKey, Category, Int)> {

@@ -16,8 +16,8 @@ test "a withdrawn upload leaves the figures, and stays on record through a kill"
     (a, b) = (first.text_at("id"), upload_id(readings(1, 2, "M", ["176.0"], scale: "G2")))
     expect first.json_at("withdrawn") == "null"
     expect men_figures() is ["32", "86.00", _, "null"]
-    shares = report_on(b).json_at("categories")
-    expect shares
+    subtotals = report_on(b).json_at("categories")
+    expect subtotals
       == `[{"category":"adult_male","count":2,"mean_kg":176.00},`
         + `{"category":"adult_female","count":0,"mean_kg":null},`
         + `{"category":"child","count":0,"mean_kg":null},`
@@ -39,7 +39,7 @@ test "a withdrawn upload leaves the figures, and stays on record through a kill"
       expect row_on("/", "Adult male").contains(">80 kg<")
       expect anonymous().get("/uploads").json_at("uploads.0") == reply.json_at("upload")
       expect report_on(b).json_at("upload") == reply.json_at("upload")
-      expect report_on(b).json_at("categories") == shares
+      expect report_on(b).json_at("categories") == subtotals
       expect report_on(a).json_at("upload.withdrawn") == "null"
       kill()
       start([])
