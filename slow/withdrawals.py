@@ -19,7 +19,7 @@ sys.path.insert(0, str(ROOT / "test"))
 from survey import get, newest_id, start, upload, withdraw
 
 HEADER = "scale,reading,category,mass_kg\n"
-EFFECT = (20_000, 0, 19_710)
+CHANGES = (20_000, 0, 19_710)
 
 
 def log_of(count, mass):
@@ -52,7 +52,7 @@ def send_woman(number):
 
 def alone(server):
     in_pounds = send_growing_logs(730, 27)
-    assert withdraw(in_pounds)[0] == EFFECT and mens_mass() == 80
+    assert withdraw(in_pounds)[0] == CHANGES and mens_mass() == 80
 
 
 def beside_an_upload(server):
@@ -61,7 +61,7 @@ def beside_an_upload(server):
         withdrawal = pool.submit(withdraw, in_pounds)
         time.sleep(0.5)
         is_counted = send_woman(1)
-        assert withdrawal.result()[0] == EFFECT
+        assert withdrawal.result()[0] == CHANGES
     assert mens_mass() == 80 and women_counted() == is_counted
 
 
@@ -84,12 +84,12 @@ def beside_everything(server):
             assert mens_mass() in [176, 80] and time.monotonic() - began < 5
             time.sleep(random.uniform(0, 2))
 
-        assert withdrawal.result()[0] == EFFECT and second.result()[0] == (1, 0, 0)
+        assert withdrawal.result()[0] == CHANGES and second.result()[0] == (1, 0, 0)
         women = sum(each.result() for each in uploads)
 
     server.restart()
     assert mens_mass() == 80 and women_counted() == women
-    assert withdraw(in_pounds, idempotency_key="a-key-for-the-withdrawal")[0] == EFFECT
+    assert withdraw(in_pounds, idempotency_key="a-key-for-the-withdrawal")[0] == CHANGES
 
 
 class Server:

@@ -169,7 +169,7 @@ spec fn is_rejected_as(state: State, line: Line, rejection: Rejection) -> Bool {
   }
 }
 
-type Outcome = new(Reading) | repeat | rejected(scale_log.Reason)
+type Outcome = new(Reading) | repeat | rejected(scale_log.RejectionReason)
 
 fn outcome_of(state: State, line: Line) -> Outcome {
   match line.content {

@@ -9,7 +9,7 @@ import ./adult_mass { Percent }
 import ./results { AdultFigures, Figures }
 import ./sample { MeanKg }
 import ./state { database, RouteType, Season, Subtotal }
-import ./uploads { Listing, RejectedLine, Report, Summary, Wanted, Withdrawn }
+import ./uploads { Listing, RejectedLine, Report, UploadSummary, PageStart, WithdrawalSummary }
 
 const javascript: Literal = "text/javascript; charset=utf-8"
 const style: Html = embed "style.html"
@@ -36,10 +36,10 @@ fn watch(_: Anyone, edit out: http.Stream, request: Request) {
   })
 }
 
-fn show_dashboard(_: Anyone, request: Request, wanted: Wanted) -> Response {
+fn show_dashboard(_: Anyone, request: Request, start: PageStart) -> Response {
   (figures, adults, listing) = database.read(request, state => {
     mixes = usual_mixes.map(male_percent => results.adult_figures(state, male_percent))
-    (results.all_figures(state), mixes, uploads.listing(state, wanted.from))
+    (results.all_figures(state), mixes, uploads.listing(state, start.from))
   })
 
   respond(
@@ -53,8 +53,8 @@ fn show_dashboard(_: Anyone, request: Request, wanted: Wanted) -> Response {
   )
 }
 
-fn show_report(_: Anyone, request: Request, id: Str, wanted: Wanted) -> Response {
-  report = database.read(request, state => uploads.report(state, id, wanted.from))
+fn show_report(_: Anyone, request: Request, id: Str, start: PageStart) -> Response {
+  report = database.read(request, state => uploads.report(state, id, start.from))
   respond(
     "Report on {report.upload.file_name}",
     """
@@ -171,7 +171,7 @@ fn uploads_section(listing: Listing) -> Html {
   "<h2>Uploads</h2>{uploads_table(listing.uploads)}{older}"
 }
 
-fn uploads_table(all: [Summary]) -> Html {
+fn uploads_table(all: [UploadSummary]) -> Html {
   """
     <table>
     <tr><th>Log</th><th>Uploaded</th><th>Station</th><th>Season</th><th>Route type</th>
@@ -181,7 +181,7 @@ fn uploads_table(all: [Summary]) -> Html {
     """
 }
 
-fn upload_row(upload: Summary) -> Html {
+fn upload_row(upload: UploadSummary) -> Html {
   rejected: Html = if upload.rejected == 0 {
     "0"
   } else {
@@ -198,8 +198,8 @@ fn upload_row(upload: Summary) -> Html {
     """
 }
 
-fn withdrawn_mark(withdrawn: Withdrawn) -> Html {
-  Withdrawn { by, at, reason } = withdrawn
+fn withdrawn_mark(withdrawn: WithdrawalSummary) -> Html {
+  WithdrawalSummary { by, at, reason } = withdrawn
   clock = time.time_of_day(at)
   when = "{time.date(at)} at {clock.hour.zero_pad(2)}:{clock.minute.zero_pad(2)} UTC"
   "<p class='withdrawn'><strong>Withdrawn</strong> by {by} on {when}: {reason}</p>"

@@ -101,7 +101,7 @@ fn download(_: Anyone, request: Request) -> http.Response {
 }
 
 data Published is Json { category: Category, standard_mass_kg: Int }
-data Refusal is Json { error: Text, message: Text, still_needed: Int }
+data CategoryRefusal is Json { error: Text, message: Text, still_needed: Int }
 
 fn show_standard_mass(_: Anyone, request: Request, name: Str) -> http.Response {
   claim before mass_reply(_, category) { category.name == name }
@@ -121,7 +121,8 @@ fn mass_reply(state: State, category: Category) -> http.Response {
     :published(kg) => last http.json_of<Published>(_, body) returned _
       and body.category == category
       and body.standard_mass_kg == kg
-    :refused(more) => last json.encode<Refusal>(body) returned _ and body.still_needed == more
+    :refused(more) =>
+      last json.encode<CategoryRefusal>(body) returned _ and body.still_needed == more
   }
 
   Figures { still_needed, standard_mass_kg, .. } = figures_of(category, state.sample(category))
@@ -130,7 +131,7 @@ fn mass_reply(state: State, category: Category) -> http.Response {
   }
 
   message = refusal_message(still_needed)
-  http.json(409, json.encode(Refusal { error: "sample_too_small", message, still_needed }))
+  http.json(409, json.encode(CategoryRefusal { error: "sample_too_small", message, still_needed }))
 }
 
 fn refusal_message(still_needed: Int) -> Text {
@@ -154,8 +155,8 @@ spec fn mix_in(state: State, male_percent: Percent) -> Mix {
   Mix { male_percent, men: state.sample(:adult_male), women: state.sample(:adult_female) }
 }
 
-data WantedMix { male_percent: Percent = 80 }
-WantedMix is http.Query { null_is_none = false }
+data MixQuery { male_percent: Percent = 80 }
+MixQuery is http.Query { null_is_none = false }
 
 data AdultMass is Json { male_percent: Percent, mean_kg: MeanKg?, standard_mass_kg: Int }
 
@@ -169,11 +170,11 @@ data AdultRefusal {
 
 AdultRefusal is Json { writes_null = true }
 
-fn show_adult_mass(_: Anyone, request: Request, wanted: WantedMix) -> http.Response {
-  claim before adult_figures(_, male_percent) { male_percent == wanted.male_percent }
+fn show_adult_mass(_: Anyone, request: Request, query: MixQuery) -> http.Response {
+  claim before adult_figures(_, male_percent) { male_percent == query.male_percent }
 
   refuse_unknown_parameters(request, known: ["male_percent"])
-  database.read(request, state => adult_reply(adult_figures(state, wanted.male_percent)))
+  database.read(request, state => adult_reply(adult_figures(state, query.male_percent)))
 }
 
 // As for a category, a refusal has a status of its own.

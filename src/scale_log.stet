@@ -29,19 +29,19 @@ const number_taken_explanation =
     + "counter was reset, withdraw this upload, even if it counted nothing, before sending its log "
     + "under a new scale name."
 
-pub table Reason   | explanation: Str {
-  malformed_line   | "The line isn't CSV with one cell for each column."
-  bad_scale        | "The scale's name isn't 1 to 64 printable ASCII characters."
-  bad_number       | "The reading's number isn't a whole number."
-  unknown_category | "The category isn't M, F, C or B, or the name of one of those."
-  bad_mass         | "The mass isn't in kilograms with one decimal, as in 82.0."
-  too_light        | "The mass is below the category's plausible range."
-  too_heavy        | "The mass is above the category's plausible range."
-  number_taken     | number_taken_explanation
-  cut_short        | "The log may have been cut short here. If it's whole, end it with a line break."
+pub table RejectionReason | explanation: Str {
+  malformed_line          | "The line isn't CSV with one cell for each column."
+  bad_scale               | "The scale's name isn't 1 to 64 printable ASCII characters."
+  bad_number              | "The reading's number isn't a whole number."
+  unknown_category        | "The category isn't M, F, C or B, or the name of one of those."
+  bad_mass                | "The mass isn't in kilograms with one decimal, as in 82.0."
+  too_light               | "The mass is below the category's plausible range."
+  too_heavy               | "The mass is above the category's plausible range."
+  number_taken            | number_taken_explanation
+  cut_short               | "The log may have been cut short here. If it's whole, end it with a line break."
 }
 
-pub type Content = reading(Reading) | rejected(Reason)
+pub type Content = reading(Reading) | rejected(RejectionReason)
 
 // `number` counts from 1 at the top of the file, as an editor does.
 pub data Line { number: Int, text: Text, content: Content }

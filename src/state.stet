@@ -4,7 +4,7 @@ import server/saved_state { Tx }
 import server/store
 import ./category { Category, Tenths }
 import ./sample { MeanKg, Sample }
-import ./scale_log { Reading, Reason }
+import ./scale_log { Reading, RejectionReason }
 
 pub type Season = summer | winter
 pub type RouteType = domestic | regional | intercontinental | charter
@@ -25,10 +25,10 @@ pub data Subtotal { category: Category, count: Int, mean_kg: MeanKg? }
 pub Subtotal is Json { writes_null = true }
 
 // A lead's reason for withdrawing an upload.
-pub type Why = Text where 1 <= it.char_count() <= 500
+pub type WithdrawalReason = Text where 1 <= it.char_count() <= 500
 
 // `subtotals` are the upload's from just before, since its weighings are gone.
-pub data Withdrawal { by: Text, at: Moment, reason: Why, subtotals: List<Subtotal> }
+pub data Withdrawal { by: Text, at: Moment, reason: WithdrawalReason, subtotals: List<Subtotal> }
 pub Withdrawal is store.Row { subtotals as "shares" }
 
 // An upload is *standing* until it's withdrawn.
@@ -84,7 +84,7 @@ pub ContenderIndexes is store.Indexes<LineKey, Contender> {
 type Weighings = store.Table<ReadingKey, Weighing, store.InMemory, WeighingIndexes>
 pub type Contenders = store.Table<LineKey, Contender, store.InMemory, ContenderIndexes>
 
-pub data Rejection { text: Text, reason: Reason }
+pub data Rejection { text: Text, reason: RejectionReason }
 
 pub type State {
   pub uploads: store.Table<Text, Upload> = store.Table(),  // by id, oldest first

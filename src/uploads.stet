@@ -9,10 +9,12 @@ import server/verbs { Verbs }
 import ./counting
 import ./look_alikes { LookAlikes }
 import ./sample { SampleFull }
-import ./scale_log { Line, Reason }
-import ./state { database, RouteType, Season, Subtotal, Source, State, Station, Upload, Why }
+import ./scale_log { Line, RejectionReason }
+import ./state {
+  database, RouteType, Season, Subtotal, Source, State, Station, Upload, WithdrawalReason,
+}
 import ./turns
-import ./withdrawal { Effect, Refusal }
+import ./withdrawal { WeighingChanges, CannotWithdraw }
 
 const max_log_bytes = 4 << 20
 const max_form_bytes = max_log_bytes + 65_536  // with room for the fields and each part's headers
@@ -33,9 +35,11 @@ pub fn add_routes(edit router: http.Router<Text>) {
   })
 }
 
-pub data Withdrawn { by: Text, at: Moment, reason: Text }
+// What a reader is shown of a saved `Withdrawal`.
+pub data WithdrawalSummary { by: Text, at: Moment, reason: Text }
 
-pub data Summary {
+// What a reader is shown of a saved `Upload`.
+pub data UploadSummary {
   id: Text,
   file_name: Text,
   uploaded_by: Text,
@@ -46,14 +50,14 @@ pub data Summary {
   counted: Int,
   repeated: Int,
   rejected: Int,
-  withdrawn: Withdrawn?,
+  withdrawn: WithdrawalSummary?,
 }
 
-pub Summary is Json { writes_null = true }
+pub UploadSummary is Json { writes_null = true }
 
-fn summary_of(id: Str, upload: Upload) -> Summary {
+fn summary_of(id: Str, upload: Upload) -> UploadSummary {
   Upload { source, file_name, tally, .. } = upload
-  Summary {
+  UploadSummary {
     id,
     file_name,
     uploaded_by: source.lead,
@@ -64,14 +68,18 @@ fn summary_of(id: Str, upload: Upload) -> Summary {
     counted: tally.counted,
     repeated: tally.repeated,
     rejected: tally.rejected,
-    withdrawn: upload.withdrawal.map(it => Withdrawn { by: it.by, at: it.at, reason: it.reason }),
+    withdrawn: upload.withdrawal.map(it => WithdrawalSummary {
+      by: it.by,
+      at: it.at,
+      reason: it.reason,
+    }),
   }
 }
 
 // `from` is the `next` of the page before.
-pub data Wanted is http.Query { from: Text = "" }
+pub data PageStart is http.Query { from: Text = "" }
 
-pub data Listing { uploads: List<Summary>, next: Text? }
+pub data Listing { uploads: List<UploadSummary>, next: Text? }
 pub Listing is Json { writes_null = true }
 
 // Newest first.
@@ -83,14 +91,14 @@ pub fn listing(state: State, from: Str) -> Listing {
   Listing { uploads: page.items, next: page.next }
 }
 
-fn list(_: Anyone, request: Request, wanted: Wanted) -> Listing {
-  database.read(request, state => listing(state, wanted.from))
+fn list(_: Anyone, request: Request, start: PageStart) -> Listing {
+  database.read(request, state => listing(state, start.from))
 }
 
-pub data RejectedLine { line: Int, text: Text, reason: Reason, explanation: Text }
+pub data RejectedLine { line: Int, text: Text, reason: RejectionReason, explanation: Text }
 
 pub data Report {
-  upload: Summary,
+  upload: UploadSummary,
   categories: List<Subtotal>,
   rejections: List<RejectedLine>,
   next: Text?,
@@ -116,8 +124,8 @@ pub fn report(state: State, id: Str, from: Str) -> Report {
   }
 }
 
-fn show(_: Anyone, request: Request, id: Str, wanted: Wanted) -> Report {
-  database.read(request, state => report(state, id, wanted.from))
+fn show(_: Anyone, request: Request, id: Str, start: PageStart) -> Report {
+  database.read(request, state => report(state, id, start.from))
 }
 
 fn add(lead: SignedIn<Text>, request: Request, form: multipart.Form) -> Response {
@@ -210,25 +218,25 @@ fn lines_of(log: [u8]) -> List<Line> {
   }
 }
 
-data NewWithdrawal is Json { reason: Text }
-data Receipt is Json { upload: Summary, removed: Int, kept: Int, added: Int }
+data WithdrawalRequest is Json { reason: Text }
+data WithdrawalReply is Json { upload: UploadSummary, removed: Int, kept: Int, added: Int }
 
-fn withdraw(lead: SignedIn<Text>, request: Request, id: Str, body: NewWithdrawal) -> Response {
-  reason = Why.of(unicode.trim(body.reason))
+fn withdraw(lead: SignedIn<Text>, request: Request, id: Str, body: WithdrawalRequest) -> Response {
+  reason = WithdrawalReason.of(unicode.trim(body.reason))
     else fail error.bad_request("reason must have 1 to 500 characters")
 
   turns.write_alone(() => database.write(request, lead, (state, tx) => {
-    effect = withdrawal.withdraw(edit state, id, tx.user_id, tx.now, reason) catch problem {
+    changes = withdrawal.withdraw(edit state, id, tx.user_id, tx.now, reason) catch problem {
       fail match problem {
-        Refusal(:unknown_upload) => error.not_found()
-        Refusal(:already_withdrawn) =>
+        CannotWithdraw(:unknown_upload) => error.not_found()
+        CannotWithdraw(:already_withdrawn) =>
           error.conflict("this upload was already withdrawn", code: "already_withdrawn")
         SampleFull(_) => survey_full()
       }
     }
 
-    Effect { removed, kept, added } = effect
+    WeighingChanges { removed, kept, added } = changes
     upload = state.uploads.get(id) else panic("an upload is never removed")
-    http.json_of(200, Receipt { upload: summary_of(id, upload), removed, kept, added })
+    http.json_of(200, WithdrawalReply { upload: summary_of(id, upload), removed, kept, added })
   }))
 }

@@ -9,18 +9,24 @@ import ./counting
 import ./scale_log { Line }
 import ./state {
   Contender, Contenders, LineKey, ReadingKey, samples_follow, tallies_follow, State, Upload,
-  Weighing, Why, Withdrawal,
+  Weighing, WithdrawalReason, Withdrawal,
 }
 
-pub type Refusal = unknown_upload | already_withdrawn
+pub type CannotWithdraw = unknown_upload | already_withdrawn
 
 // Of the weighings that were counted under the upload, `removed` no longer count, and `kept` now
 // count under another. `added` are the ones that didn't count before.
-pub data Effect { removed: Size = 0, kept: Size = 0, added: Size = 0 }
+pub data WeighingChanges { removed: Size = 0, kept: Size = 0, added: Size = 0 }
 
-pub fn withdraw(edit state: State, id: Str, by: Str, at: Moment, reason: Why) -> Effect {
-  claim fails Refusal.unknown_upload == ((old state).uploads.row(id) is none)
-  claim fails Refusal.already_withdrawn == (old state).is_withdrawn(id)
+pub fn withdraw(
+  edit state: State,
+  id: Str,
+  by: Str,
+  at: Moment,
+  reason: WithdrawalReason,
+) -> WeighingChanges {
+  claim fails CannotWithdraw.unknown_upload == ((old state).uploads.row(id) is none)
+  claim fails CannotWithdraw.already_withdrawn == (old state).is_withdrawn(id)
 
   // The upload is recorded as it was, with who withdrew it, when and why.
   claim if succeeds {
@@ -74,8 +80,8 @@ pub fn withdraw(edit state: State, id: Str, by: Str, at: Moment, reason: Why) ->
       and state.uploads.sum_change(old state.uploads, it => Int(it.is_withdrawn())) == 1
   }
 
-  upload = state.uploads.get(id) else fail Refusal.unknown_upload
-  if upload.is_withdrawn() { fail Refusal.already_withdrawn }
+  upload = state.uploads.get(id) else fail CannotWithdraw.unknown_upload
+  if upload.is_withdrawn() { fail CannotWithdraw.already_withdrawn }
 
   withdrawal = Withdrawal { by, at, reason, subtotals: state.subtotals(id) }
   state.uploads.put(id, Upload { ..upload, withdrawal })
@@ -121,7 +127,7 @@ fn forget_contenders(edit contenders: Contenders, id: Str) {
 }
 
 // Hands on the numbers that were counted under upload `id`, whose own contenders are gone.
-fn hand_on_all(edit state: State, id: Str, keys: [ReadingKey]) -> Effect {
+fn hand_on_all(edit state: State, id: Str, keys: [ReadingKey]) -> WeighingChanges {
   proved require every place: LineKey {
     if place.0 == id { state.contenders.row(place) is none }
   }
@@ -136,17 +142,17 @@ fn hand_on_all(edit state: State, id: Str, keys: [ReadingKey]) -> Effect {
 
   claim if succeeds { result.removed + result.kept == keys.size }
 
-  var effect = Effect {}
+  var changes = WeighingChanges {}
   for at, key in keys {
     invariant has_handed_on(old state, state, id, keys[..at])
     invariant keeps_books(old state, state, at)
-    invariant effect.removed + effect.kept == at
+    invariant changes.removed + changes.kept == at
 
     weighing = hand_on(edit state, id, key)
-    effect.note(weighing, state.weighings.get(key))
+    changes.note(weighing, state.weighings.get(key))
   }
 
-  effect
+  changes
 }
 
 // Removes a weighing, which it returns, and judges again each line that has its scale and number.
@@ -200,7 +206,7 @@ fn places_with(state: State, key: ReadingKey) -> List<LineKey> {
   state.contenders.all_with_key(it => it.reading, key).keys()
 }
 
-fn Effect.note(edit self, weighing: Weighing, successor: Weighing?) {
+fn WeighingChanges.note(edit self, weighing: Weighing, successor: Weighing?) {
   if successor?.category == weighing.category and successor?.mass == weighing.mass {
     @kept += 1
   } else {

@@ -7,14 +7,14 @@ fn send(edit state: State, id: Str, readings: Str) {
   state.uploads.insert(id, upload_of(tally))
 }
 
-fn take_back(edit state: State, id: Str) -> Effect {
+fn take_back(edit state: State, id: Str) -> WeighingChanges {
   withdraw(edit state, id, "bo", Moment.epoch(), "Faulty scale")
 }
 
 test "an upload's own repeats and clashes don't take the place of its weighings" {
   var state = State {}
   send(edit state, "a", "G1,1,M,80.0\nG1,1,M,80.0\nG1,1,M,90.0")
-  expect take_back(edit state, "a") == Effect { removed: 1 }
+  expect take_back(edit state, "a") == WeighingChanges { removed: 1 }
   expect state.sample(:adult_male).count == 0
   expect state.uploads.get("a")?.tally == Tally { counted: 1, repeated: 1, rejected: 1 }
 }
@@ -24,7 +24,7 @@ test "the earliest line of the earliest upload takes a number, even past line 9"
   send(edit state, "a", "G1,1,M,80.0")
   send(edit state, "b", "\n".repeat(7) + "G1,1,F,80.0\ng1,01,M,80.0\nG1,1,F,80.0")
   send(edit state, "c", "G1,1,M,80.0")
-  expect take_back(edit state, "a") == Effect { removed: 1, added: 1 }
+  expect take_back(edit state, "a") == WeighingChanges { removed: 1, added: 1 }
   expect state.sample(:adult_male).count == 0 and state.sample(:adult_female).count == 1
   expect state.uploads.get("b")?.tally == Tally { counted: 1, repeated: 1, rejected: 1 }
   expect state.rejections.all().keys() == [("b", 10), ("c", 2)]
@@ -36,7 +36,7 @@ test "an unknown upload can't be withdrawn, and nor can one that already was" {
   var state = State {}
   send(edit state, "a", "")
   expect take_back(edit state, "b") fails :unknown_upload
-  expect take_back(edit state, "a") == Effect {}
+  expect take_back(edit state, "a") == WeighingChanges {}
   expect take_back(edit state, "a") fails :already_withdrawn
 }
 
@@ -72,10 +72,10 @@ test "the survey is always what the standing uploads alone would have made it" (
         if standing.is_empty() { continue }
         (id, _) = standing.remove(Int(pick) % standing.size)
         before = copy state
-        effect = take_back(edit state, id)
+        changes = take_back(edit state, id)
         (was, now) = (counted_in(before), counted_in(state))
         own = was.filter(counted => before.weighings.get(counted.0)?.upload_id == id)
-        expect effect == Effect {
+        expect changes == WeighingChanges {
           removed: own.count(counted => not now.has(counted)),
           kept: own.count(counted => now.has(counted)),
           added: now.count(counted => not was.has(counted)),

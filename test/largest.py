@@ -91,8 +91,8 @@ def check_withdrawals(masses, rng):
     in_pounds = newest_id()
     assert upload(log_of("80.0")) == (0, 0, MAX_READINGS)
     corrected = newest_id()
-    effect, seconds = withdraw(in_pounds)
-    assert effect == (MAX_READINGS, 0, MAX_READINGS) and seconds < 5, (effect, seconds)
+    changes, seconds = withdraw(in_pounds)
+    assert changes == (MAX_READINGS, 0, MAX_READINGS) and seconds < 5, (changes, seconds)
 
     # All these repeats become rejected lines at once, which is more than a change may usually write.
     assert upload(log_of("90.0")) == (0, 0, MAX_READINGS)

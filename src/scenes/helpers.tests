@@ -66,12 +66,12 @@ pub fn withdraw_as(client: TestClient, id: Str, reason: Str = "Faulty scale") ->
   client.post("/uploads/{id}/withdrawal", json.object().put("reason", reason).finish())
 }
 
-pub fn effect_of(reply: Reply) -> (Int, Int, Int) {
+pub fn changes_of(reply: Reply) -> (Int, Int, Int) {
   expect reply.status() == 200
   (reply.int_at("removed"), reply.int_at("kept"), reply.int_at("added"))
 }
 
-pub fn withdraw(id: Str) -> (Int, Int, Int) { effect_of(withdraw_as(lead("ann"), id)) }
+pub fn withdraw(id: Str) -> (Int, Int, Int) { changes_of(withdraw_as(lead("ann"), id)) }
 
 pub fn uploads_recorded() -> Int { anonymous().get("/uploads").int_at("uploads.size") }
 

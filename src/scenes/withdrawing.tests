@@ -4,7 +4,7 @@ import server/scenarios { anonymous, kill, power_loss, start }
 import ../fixtures { header }
 import ../main { with_server }
 import ./helpers {
-  effect_of, form_fields, lead, men_counted, men_figures, readings, report_on, row_on, tally_now,
+  changes_of, form_fields, lead, men_counted, men_figures, readings, report_on, row_on, tally_now,
   tally_of, upload, upload_file, upload_id, uploads_recorded, withdraw, withdraw_as,
 }
 
@@ -28,7 +28,7 @@ test "a withdrawn upload leaves the figures, and stays on record through a kill"
     scenarios.wait(1h)
     _ = live.read_for(1s)
     reply = withdraw_as(lead("bo"), b, " Scale set to pounds ")
-    expect effect_of(reply) == (2, 0, 0) and live.next(2s).contains("changed")
+    expect changes_of(reply) == (2, 0, 0) and live.next(2s).contains("changed")
     expect reply.text_at("upload.withdrawn.by") == "bo" and reply.int_at("upload.counted") == 2
     expect reply.text_at("upload.withdrawn.at").starts_with("2027-03-01T10:00")
     expect reply.text_at("upload.withdrawn.reason") == "Scale set to pounds"
@@ -222,7 +222,7 @@ test "however long withdrawals take, none is refused, and an upload waits or sav
     start([])
     for i, reply in replies {
       if i % 2 == 0 {
-        expect effect_of(reply) == (1, 0, 0)
+        expect changes_of(reply) == (1, 0, 0)
       } else {
         expect reply.status() is 201 | 503
       }
