@@ -9,7 +9,8 @@ import ./adult_mass { Percent }
 import ./results { AdultFigures, Figures }
 import ./sample { MeanKg }
 import ./state { database, RouteType, Season, Subtotal }
-import ./uploads { Listing, RejectedLine, Report, UploadSummary, PageStart, WithdrawalSummary }
+import ./upload_list { Listing, PageStart, UploadSummary, WithdrawalSummary }
+import ./upload_report { RejectedLine, Report }
 
 const javascript: Literal = "text/javascript; charset=utf-8"
 const style: Html = embed "style.html"
@@ -39,7 +40,7 @@ fn watch(_: Anyone, edit out: http.Stream, request: Request) {
 fn show_dashboard(_: Anyone, request: Request, start: PageStart) -> Response {
   (figures, adults, listing) = database.read(request, state => {
     mixes = usual_mixes.map(male_percent => results.adult_figures(state, male_percent))
-    (results.all_figures(state), mixes, uploads.listing(state, start.from))
+    (results.all_figures(state), mixes, upload_list.listing(state, start.from))
   })
 
   respond(
@@ -54,7 +55,7 @@ fn show_dashboard(_: Anyone, request: Request, start: PageStart) -> Response {
 }
 
 fn show_report(_: Anyone, request: Request, id: Str, start: PageStart) -> Response {
-  report = database.read(request, state => uploads.report(state, id, start.from))
+  report = database.read(request, state => upload_report.report(state, id, start.from))
   respond(
     "Report on {report.upload.file_name}",
     """

@@ -12,6 +12,8 @@ import ./dashboard
 import ./results
 import ./state { database }
 import ./turns { Turn }
+import ./upload_list
+import ./upload_report
 import ./uploads
 
 fn add_routes(edit router: http.Router<Text>) {
@@ -20,6 +22,8 @@ fn add_routes(edit router: http.Router<Text>) {
 
   dashboard.add_routes(edit router)
   results.add_routes(edit router)
+  upload_list.add_routes(edit router)
+  upload_report.add_routes(edit router)
   uploads.add_routes(edit router)
   router.health("/healthz", () => true)
 }

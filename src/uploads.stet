@@ -1,4 +1,4 @@
-// The routes that take a scale's log, say what became of its readings, and withdraw it.
+// The routes that take a scale's log, and withdraw it.
 import error
 import json { Json }
 import multipart
@@ -14,17 +14,14 @@ import ./state {
   database, RouteType, Season, Subtotal, Source, State, Station, Upload, WithdrawalReason,
 }
 import ./turns
+import ./upload_list { summary_of, UploadSummary }
 import ./withdrawal { WeighingChanges, CannotWithdraw }
 
 const max_log_bytes = 4 << 20
 const max_form_bytes = max_log_bytes + 65_536  // with room for the fields and each part's headers
 const max_file_name_bytes = 255
-const uploads_per_page = 50
-const rejections_per_page = 500
 
 pub fn add_routes(edit router: http.Router<Text>) {
-  router.read("GET /uploads", list)
-  router.read("GET /uploads/:id", show)
   router.with(http.Options { max_body: max_form_bytes, cpu: 2s }, group => {
     group.write("POST /uploads", add)
   })
@@ -33,99 +30,6 @@ pub fn add_routes(edit router: http.Router<Text>) {
   router.with(http.Options { time_limit: forever, memory: system.no_limit }, unlimited => {
     unlimited.any_cpu(group => group.write("POST /uploads/:id/withdrawal", withdraw))
   })
-}
-
-// What a reader is shown of a saved `Withdrawal`.
-pub data WithdrawalSummary { by: Text, at: Moment, reason: Text }
-
-// What a reader is shown of a saved `Upload`.
-pub data UploadSummary {
-  id: Text,
-  file_name: Text,
-  uploaded_by: Text,
-  uploaded_at: Moment,
-  station: Text,
-  season: Season,
-  route_type: RouteType,
-  counted: Int,
-  repeated: Int,
-  rejected: Int,
-  withdrawn: WithdrawalSummary?,
-}
-
-pub UploadSummary is Json { writes_null = true }
-
-fn summary_of(id: Str, upload: Upload) -> UploadSummary {
-  Upload { source, file_name, tally, .. } = upload
-  UploadSummary {
-    id,
-    file_name,
-    uploaded_by: source.lead,
-    uploaded_at: source.at,
-    station: source.station,
-    season: source.season,
-    route_type: source.route_type,
-    counted: tally.counted,
-    repeated: tally.repeated,
-    rejected: tally.rejected,
-    withdrawn: upload.withdrawal.map(it => WithdrawalSummary {
-      by: it.by,
-      at: it.at,
-      reason: it.reason,
-    }),
-  }
-}
-
-// `from` is the `next` of the page before.
-pub data PageStart is http.Query { from: Text = "" }
-
-pub data Listing { uploads: List<UploadSummary>, next: Text? }
-pub Listing is Json { writes_null = true }
-
-// Newest first.
-pub fn listing(state: State, from: Str) -> Listing {
-  page = state.uploads.all()
-    .reversed()
-    .page(from, uploads_per_page, (id, upload) => { some(summary_of(id, upload)) })
-
-  Listing { uploads: page.items, next: page.next }
-}
-
-fn list(_: Anyone, request: Request, start: PageStart) -> Listing {
-  database.read(request, state => listing(state, start.from))
-}
-
-pub data RejectedLine { line: Int, text: Text, reason: RejectionReason, explanation: Text }
-
-pub data Report {
-  upload: UploadSummary,
-  categories: List<Subtotal>,
-  rejections: List<RejectedLine>,
-  next: Text?,
-}
-
-pub Report is Json { writes_null = true }
-
-// An upload, with its means and a page of its rejected lines. Fails with 404 if there's none.
-pub fn report(state: State, id: Str, from: Str) -> Report {
-  upload = error.found(state.uploads.get(id))
-  page = state.rejections.all()
-    .under(id)
-    .page(from, rejections_per_page, ((_, line), rejection) => {
-      reason = rejection.reason
-      some(RejectedLine { line, text: rejection.text, reason, explanation: reason.explanation })
-    })
-
-  Report {
-    upload: summary_of(id, upload),
-    categories: state.subtotals(id),
-    rejections: page.items,
-    next: page.next,
-  }
-}
-
-fn show(_: Anyone, request: Request, id: Str, start: PageStart) -> Report {
-  database.read(request, state => report(state, id, start.from))
 }
 
 fn add(lead: SignedIn<Text>, request: Request, form: multipart.Form) -> Response {
