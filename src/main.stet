@@ -15,6 +15,7 @@ import ./turns { Turn }
 import ./upload_list
 import ./upload_report
 import ./uploads
+import ./withdrawal_route
 
 fn add_routes(edit router: http.Router<Text>) {
   // A route that can save is never open to someone who isn't signed in as a lead.
@@ -25,6 +26,7 @@ fn add_routes(edit router: http.Router<Text>) {
   upload_list.add_routes(edit router)
   upload_report.add_routes(edit router)
   uploads.add_routes(edit router)
+  withdrawal_route.add_routes(edit router)
   router.health("/healthz", () => true)
 }
 

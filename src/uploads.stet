@@ -1,9 +1,7 @@
-// The routes that take a scale's log, and withdraw it.
+// The route that takes a scale's log.
 import error
 import json { Json }
 import multipart
-import system
-import unicode
 import server/http { Anyone, Created, Reply, Request, Response, SignedIn }
 import server/verbs { Verbs }
 import ./counting
@@ -15,7 +13,6 @@ import ./state {
 }
 import ./turns
 import ./upload_list { summary_of, UploadSummary }
-import ./withdrawal { WeighingChanges, CannotWithdraw }
 
 const max_log_bytes = 4 << 20
 const max_form_bytes = max_log_bytes + 65_536  // with room for the fields and each part's headers
@@ -24,11 +21,6 @@ const max_file_name_bytes = 255
 pub fn add_routes(edit router: http.Router<Text>) {
   router.with(http.Options { max_body: max_form_bytes, cpu: 2s }, group => {
     group.write("POST /uploads", add)
-  })
-
-  // A withdrawal is one change, and has work to do for every upload that has the same numbers.
-  router.with(http.Options { time_limit: forever, memory: system.no_limit }, unlimited => {
-    unlimited.any_cpu(group => group.write("POST /uploads/:id/withdrawal", withdraw))
   })
 }
 
@@ -91,7 +83,7 @@ fn look_alike_refusal(names: LookAlikes) -> Response {
   http.json(400, json.encode(BadLogReply { error: "bad_log", message }))
 }
 
-fn survey_full() -> error.Error {
+pub fn survey_full() -> error.Error {
   error.conflict("a category has as many weighings as it can hold", code: "survey_full")
 }
 
@@ -120,27 +112,4 @@ fn lines_of(log: [u8]) -> List<Line> {
       )
     }
   }
-}
-
-data WithdrawalRequest is Json { reason: Text }
-data WithdrawalReply is Json { upload: UploadSummary, removed: Int, kept: Int, added: Int }
-
-fn withdraw(lead: SignedIn<Text>, request: Request, id: Str, body: WithdrawalRequest) -> Response {
-  reason = WithdrawalReason.of(unicode.trim(body.reason))
-    else fail error.bad_request("reason must have 1 to 500 characters")
-
-  turns.write_alone(() => database.write(request, lead, (state, tx) => {
-    changes = withdrawal.withdraw(edit state, id, tx.user_id, tx.now, reason) catch problem {
-      fail match problem {
-        CannotWithdraw(:unknown_upload) => error.not_found()
-        CannotWithdraw(:already_withdrawn) =>
-          error.conflict("this upload was already withdrawn", code: "already_withdrawn")
-        SampleFull(_) => survey_full()
-      }
-    }
-
-    WeighingChanges { removed, kept, added } = changes
-    upload = state.uploads.get(id) else panic("an upload is never removed")
-    http.json_of(200, WithdrawalReply { upload: summary_of(id, upload), removed, kept, added })
-  }))
 }
