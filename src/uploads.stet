@@ -2,24 +2,19 @@
 import error
 import json { Json }
 import multipart
-import server/http { Anyone, Created, Reply, Request, Response, SignedIn }
+import server/http { Created, Reply, Request, Response, SignedIn }
 import server/verbs { Verbs }
 import ./counting
 import ./look_alikes { LookAlikes }
 import ./sample { SampleFull }
-import ./scale_log { Line, RejectionReason }
-import ./state {
-  database, RouteType, Season, Subtotal, Source, State, Station, Upload, WithdrawalReason,
-}
+import ./scale_log { Line }
+import ./state { database, Source, Upload }
 import ./turns
-import ./upload_list { summary_of, UploadSummary }
-
-const max_log_bytes = 4 << 20
-const max_form_bytes = max_log_bytes + 65_536  // with room for the fields and each part's headers
-const max_file_name_bytes = 255
+import ./upload_form { UploadForm }
+import ./upload_list { summary_of }
 
 pub fn add_routes(edit router: http.Router<Text>) {
-  router.with(http.Options { max_body: max_form_bytes, cpu: 2s }, group => {
+  router.with(http.Options { max_body: upload_form.max_form_bytes, cpu: 2s }, group => {
     group.write("POST /uploads", add)
   })
 }
@@ -33,32 +28,11 @@ fn add(lead: SignedIn<Text>, request: Request, form: multipart.Form) -> Response
 
   // Nothing that was sent is ignored: an upload that succeeds had one file, and no unknown field.
   claim if succeeds {
-    form.files.size == 1 and every (name, _) in form.fields.all {
-      name == "station" or name == "season" or name == "route_type"
-    }
+    form.files.size == 1 and upload_form.has_only_known_fields(form)
   }
 
-  station = Station.of(field(form, "station").upper_ascii())
-    else fail error.bad_request("station must be an airport's code of 3 or 4 characters")
-  season = Season.from_name(field(form, "season"))
-    else fail error.bad_request("season must be summer or winter")
-  route_type = RouteType.from_name(field(form, "route_type")) else fail error.bad_request(
-    "route_type must be domestic, regional, intercontinental or charter"
-  )
-
-  // A second log, as a file or as text, would otherwise be ignored, and its readings lost.
-  if form.files.size > 1 { fail error.bad_request("send one log at a time") }
-  log = form.file("log") else fail error.bad_request("log must be a file")
-  if form.fields.all.any(((name, _)) => name is not "station" | "season" | "route_type") {
-    fail error.bad_request("send one log, with no fields but station, season and route_type")
-  }
-
-  if log.content.size > max_log_bytes {
-    fail error.new(413, "a log may have 4 MiB, so split this one", code: "too_large")
-  }
-
-  file_name = log.header.client_file_name.first_bytes(max_file_name_bytes)
-  lines = request.compute(() => lines_of(log.content))
+  UploadForm { station, season, route_type, file_name, log } = upload_form.check(form)
+  lines = request.compute(() => lines_of(log))
 
   turns.wait_for_withdrawals()
   database.write(request, lead, (state, tx) => {
@@ -86,9 +60,6 @@ fn look_alike_refusal(names: LookAlikes) -> Response {
 pub fn survey_full() -> error.Error {
   error.conflict("a category has as many weighings as it can hold", code: "survey_full")
 }
-
-// A field that's left out is as wrong as a blank one, and gets the same message.
-fn field(form: multipart.Form, name: Str) -> Text { (form.fields.get(name) else "").trim() }
 
 // A byte that isn't UTF-8 spoils at most its own line.
 fn lines_of(log: [u8]) -> List<Line> {
