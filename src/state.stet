@@ -1,4 +1,6 @@
-// The stored data, and the rules that every change to it follows.
+// The stored data. state_rules.stet has the rules that every change to it follows.
+part state_rules
+
 import json { Json }
 import server/saved_state { Tx }
 import server/store
@@ -117,138 +119,4 @@ pub fn State.subtotals(self, upload_id: Str) -> List<Subtotal> {
     sum = @weighings.sum_by(it => it.subtotal, (upload_id, kind.name))
     Subtotal { category: kind, count, mean_kg: sample.mean_kg_of(count, sum) }
   })
-}
-
-// Whether each category's `total` moved by as much as the `amount`s of its weighings did.
-inline fn adds_up(
-  before: State,
-  after: State,
-  amount: fn(Weighing) -> Int,
-  total: fn(Sample) -> Int,
-) -> Bool {
-  after.weighings.totals_match(
-    before.weighings,
-    weighing => weighing.category.name,
-    amount,
-    after.samples,
-    before.samples,
-    total,
-  )
-}
-
-// The rule on tallies, for proofs. A withdrawal stops counting its upload's tally before it removes
-// the weighings, so a part of one may remove `removed` weighings with no change to a tally.
-pub spec fn tallies_follow(before: State, after: State, removed: Int) -> Bool {
-  after.weighings.sum_change(before.weighings, _ => 1) is some(weighings)
-    and after.rejections.sum_change(before.rejections, _ => 1) is some(rejections)
-    and after.uploads.sum_change(before.uploads, it => it.counted_now()) == weighings + removed
-    and after.uploads.sum_change(before.uploads, it => it.tally.rejected) == rejections
-}
-
-// The rule on samples, for proofs.
-pub spec fn samples_follow(before: State, after: State) -> Bool {
-  every name: Text {
-    (was, now) = (before.samples.row(name), after.samples.row(name))
-    count = after.weighings.sum_change(before.weighings, it => part_in(name, it, 1))
-    sum = after.weighings.sum_change(before.weighings, it => part_in(name, it, it.mass))
-    squares =
-      after.weighings.sum_change(before.weighings, it => part_in(name, it, it.mass * it.mass))
-    count == (now?.count else 0) - (was?.count else 0)
-      and sum == (now?.sum else 0) - (was?.sum else 0)
-      and squares == (now?.sum_of_squares else 0) - (was?.sum_of_squares else 0)
-  }
-}
-
-spec fn part_in(category_name: Str, weighing: Weighing, amount: Int) -> Int {
-  if weighing.category.name == category_name { amount } else { 0 }
-}
-
-pub State is saved_state.Stored {
-  // This runs after every change. If a rule is broken, nothing is saved.
-  fn rules(before: State, after: State, edit tx: Tx) {
-    // A new table won't compile until it's listed here.
-    State { uploads, weighings, contenders, rejections, samples: _, withdrawal_count } = after
-
-    withdrawals_match = uploads.total_change(before.uploads, upload => Int(upload.is_withdrawn()))
-      == i128(withdrawal_count) - i128(before.withdrawal_count)
-    kept_withdrawals_match = tx.keeps_rule("each withdrawal is counted", withdrawals_match)
-    proved require kept_withdrawals_match
-
-    only_added_to = withdrawal_count > before.withdrawal_count
-      or (weighings.all_old_rows(before.weighings, _ => false)
-        and contenders.all_old_rows(before.contenders, _ => false)
-        and rejections.all_old_rows(before.rejections, _ => false)
-        and uploads.all_old_rows(before.uploads, _ => false))
-    kept_only_added_to =
-      tx.keeps_rule("only a withdrawal edits or removes what's recorded", only_added_to)
-    proved require kept_only_added_to
-
-    // A weighing's row is what stops its number from being counted again.
-    weighings_stay =
-      weighings.all_old_rows(before.weighings, it => after.is_withdrawn(it.upload_id))
-    kept_weighings_stay = tx.keeps_rule("a standing upload keeps its weighings", weighings_stay)
-    proved require kept_weighings_stay
-
-    uploads_stay = uploads.all_changes(before.uploads, (_, was, now) => {
-      earlier = was else return true
-      now is some(later) and earlier.may_become(later)
-    })
-
-    kept_uploads_stay = tx.keeps_rule("an upload and its withdrawal stay on record", uploads_stay)
-    proved require kept_uploads_stay
-
-    // An older upload has no contenders, so its lines stay.
-    lines_stay = rejections.all_changes(before.rejections, (place, was, _) => {
-      not after.is_withdrawn(place.0) and (was is none or before.contenders.has(place))
-    })
-
-    kept_lines_stay = tx.keeps_rule("only a standing upload's contenders are relisted", lines_stay)
-    proved require kept_lines_stay
-
-    samples_match = adds_up(before, after, _ => 1, totals => totals.count)
-      and adds_up(before, after, weighing => weighing.mass, totals => totals.sum)
-      and adds_up(before, after, it => it.mass * it.mass, totals => totals.sum_of_squares)
-    tx.guard_rule("each category's sample adds up its own weighings", samples_match)
-
-    tallies_match = uploads.total_change(before.uploads, upload => upload.counted_now())
-        == weighings.total_change(before.weighings, _ => 1)
-      and uploads.total_change(before.uploads, upload => upload.tally.rejected)
-        == rejections.total_change(before.rejections, _ => 1)
-    tx.guard_rule("an upload's tally matches what was saved", tallies_match)
-
-    // Those two are proved in a form that a withdrawal's loops can carry in their invariants.
-    if not tx.skips_proof {
-      proved require samples_follow(before, after)
-      proved require tallies_follow(before, after, 0)
-    }
-
-    are_listed = uploads.all_changes(before.uploads, (id, _, upload) => {
-      upload?.tally.rejected == rejections.count_under(id)
-    })
-
-    tx.guard_rule("an upload's rejected lines are listed under it", are_listed)
-
-    are_counted = uploads.all_changes(before.uploads, (id, _, upload) => {
-      upload?.counted_now()
-        == Category.all.sum(kind => { weighings.count_by(it => it.subtotal, (id, kind.name)) })
-    })
-
-    tx.guard_rule("an upload's weighings are counted under it while it stands", are_counted)
-
-    // Counting is slow beside many edits, so it's done once for each scale and not for each row.
-    var scales = Set<Text>()
-    _ = weighings.all_changes(before.weighings, ((scale, _), _, _) => {
-      scales.add(scale)
-      true
-    })
-
-    // Older data may have look-alikes, which stay.
-    are_distinct = scales.all(scale => {
-      digits = scale_log.bare_digits(scale) else return true
-      before.weighings.count_under(scale) > 0
-        or weighings.count_by(it => it.digits, digits) == weighings.count_under(scale)
-    })
-
-    tx.guard_rule("a new scale's name has no look-alike", are_distinct)
-  }
 }
