@@ -173,18 +173,21 @@ fn weighings_are_counted(before: State, after: State) -> Bool {
   })
 }
 
+// No scale gets its first weighing while a look-alike has one. Older data may have both already.
 fn scales_are_distinct(before: State, after: State) -> Bool {
-  // Counting is slow beside many edits, so it's done once for each scale and not for each row.
-  var scales = Set<Text>()
-  _ = after.weighings.all_changes(before.weighings, ((scale, _), _, _) => {
-    scales.add(scale)
+  // Counting is slow beside many edits, so a scale that has passed isn't counted again. One that
+  // fails isn't noted, and so fails again when `all_changes` tries its row a second time.
+  var passed = Set<Text>()
+  after.weighings.all_changes(before.weighings, ((scale, _), _, _) => {
+    if passed.has(scale) { return true }
+    if is_new_look_alike(before, after, scale) { return false }
+    passed.add(scale)
     true
   })
+}
 
-  // Older data may have look-alikes, which stay.
-  scales.all(scale => {
-    digits = scale_log.bare_digits(scale) else return true
-    before.weighings.count_under(scale) > 0
-      or after.weighings.count_by(it => it.digits, digits) == after.weighings.count_under(scale)
-  })
+fn is_new_look_alike(before: State, after: State, scale: Str) -> Bool {
+  digits = scale_log.bare_digits(scale) else return false
+  before.weighings.count_under(scale) == 0
+    and after.weighings.count_by(it => it.digits, digits) != after.weighings.count_under(scale)
 }
