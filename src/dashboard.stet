@@ -6,8 +6,9 @@ import server/page
 import server/updates
 import server/verbs { Verbs }
 import ./adult_mass { Percent }
-import ./results { AdultFigures, Figures }
+import ./results { AdultFigures, CategoryFigures }
 import ./sample { MeanKg }
+import ./standard_mass { Verdict }
 import ./state { database, RouteType, Season, Subtotal }
 import ./upload_list { Listing, PageStart, UploadSummary, WithdrawalSummary }
 import ./upload_report { RejectedLine, Report }
@@ -105,7 +106,7 @@ fn options(values: [Str]) -> Html {
   all
 }
 
-fn figures_section(all: [Figures]) -> Html {
+fn figures_section(all: [CategoryFigures]) -> Html {
   """
     <h2>Standard masses</h2>
     <table>
@@ -118,14 +119,13 @@ fn figures_section(all: [Figures]) -> Html {
     """
 }
 
-fn figures_row(figures: Figures) -> Html {
-  Figures { category: kind, count, mean_kg, required, still_needed, standard_mass_kg } = figures
-  verdict = if standard_mass_kg is some(kg) { mass_cell(kg) } else { refusal_cell(still_needed) }
+fn figures_row(figures: CategoryFigures) -> Html {
+  CategoryFigures { category: kind, count, mean_kg, required, verdict } = figures
   """
     <tr><th>{kind.title}</th><td class="number">{count.with_commas()}</td>
     <td class="number">{mean_text(mean_kg)}</td>
     <td><progress value="{count}" max="{required}"></progress>
-    {count.with_commas()} of {required.with_commas()}</td>{verdict}</tr>
+    {count.with_commas()} of {required.with_commas()}</td>{verdict_cell(verdict)}</tr>
     """
 }
 
@@ -140,21 +140,18 @@ fn adults_section(mixes: [AdultFigures]) -> Html {
 }
 
 fn adults_row(figures: AdultFigures) -> Html {
-  verdict = match figures.verdict {
-    :published(kg) => mass_cell(kg)
-    :refused(still_needed) => refusal_cell(still_needed)
-  }
-
+  AdultFigures { male_percent, mean_kg, verdict } = figures
   """
-    <tr><th>All adults, {figures.male_percent}% men</th>
-    <td class="number">{mean_text(figures.mean_kg)}</td>{verdict}</tr>
+    <tr><th>All adults, {male_percent}% men</th>
+    <td class="number">{mean_text(mean_kg)}</td>{verdict_cell(verdict)}</tr>
     """
 }
 
-fn mass_cell(kg: Int) -> Html { "<td class='published'>{kg} kg</td>" }
-
-fn refusal_cell(still_needed: Int) -> Html {
-  "<td class='refused'>Refused: {still_needed.with_commas()} more needed</td>"
+fn verdict_cell(verdict: Verdict) -> Html {
+  match verdict {
+    :published(kg) => "<td class='published'>{kg} kg</td>"
+    :refused(more) => "<td class='refused'>Refused: {more.with_commas()} more needed</td>"
+  }
 }
 
 fn mean_text(mean: MeanKg?) -> Text {

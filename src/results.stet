@@ -29,7 +29,53 @@ fn refuse_unknown_parameters(request: Request, known: [Str] = []) {
   }
 }
 
-pub data Figures {
+pub data CategoryFigures {
+  category: Category,
+  count: Int,
+  mean_kg: MeanKg?,
+  required: Int,
+  verdict: Verdict,
+}
+
+spec fn CategoryFigures.describe(self, category: Category, sample: Sample) -> Bool {
+  @category == category
+    and @count == sample.count
+    and sample.has_mean(@mean_kg)
+    and @required == standard_mass.required_size(sample)
+    and @verdict == standard_mass.verdict(sample)
+}
+
+// Every route shows these figures, and works out none of its own.
+fn figures_of(category: Category, sample: Sample) -> CategoryFigures {
+  claim result.describe(category, sample)
+
+  // A reader never sees figures that contradict each other: a mass beside an unfinished sample, a
+  // finished sample with no mass, or a mass that's below the mean or over a kilogram above it.
+  claim (result.verdict is :published(_)) == (result.count >= result.required)
+  claim if result.verdict is :refused(more) { more == result.required - result.count }
+  claim if result.verdict is :published(kg) {
+    result.mean_kg is some(mean) and 100 * (kg - 1) <= mean.units <= 100 * kg
+  }
+
+  CategoryFigures {
+    category,
+    count: sample.count,
+    mean_kg: sample.mean_kg(),
+    required: standard_mass.required_size(sample),
+    verdict: standard_mass.verdict(sample),
+  }
+}
+
+pub fn all_figures(state: State) -> List<CategoryFigures> {
+  claim result.size == Category.all.size
+  claim every at, category in Category.all { result[at].describe(category, state.sample(category)) }
+
+  Category.all.map(category => figures_of(category, state.sample(category)))
+}
+
+// A category's figures as the list and the sheet write them, with the verdict in two columns.
+// Nothing reads a verdict back from these.
+data Row {
   category: Category,
   count: Int,
   mean_kg: MeanKg?,
@@ -38,10 +84,10 @@ pub data Figures {
   standard_mass_kg: Int?,  // none while it's refused
 }
 
-pub Figures is Json { writes_null = true }
-Figures is csv.Csv
+Row is Json { writes_null = true }
+Row is csv.Csv
 
-spec fn Figures.describe(self, category: Category, sample: Sample) -> Bool {
+spec fn Row.describe(self, category: Category, sample: Sample) -> Bool {
   @category == category
     and @count == sample.count
     and sample.has_mean(@mean_kg)
@@ -52,55 +98,61 @@ spec fn Figures.describe(self, category: Category, sample: Sample) -> Bool {
     }
 }
 
-// Every route shows these figures, and works out none of its own.
-fn figures_of(category: Category, sample: Sample) -> Figures {
-  claim result.describe(category, sample)
+fn all_rows(state: State) -> List<Row> {
+  claim result.size == Category.all.size
+  claim every at, category in Category.all { result[at].describe(category, state.sample(category)) }
 
-  // A reader never sees figures that contradict each other: a mass beside an unfinished sample, a
-  // finished sample with no mass, or a mass that's below the mean or over a kilogram above it.
-  claim result.still_needed == max(result.required - result.count, 0)
-  claim (result.standard_mass_kg is not none) == (result.count >= result.required)
-  claim if result.standard_mass_kg is some(kg) {
-    result.mean_kg is some(mean) and 100 * (kg - 1) <= mean.units <= 100 * kg
-  }
+  all_figures(state).map(figures => row_of(figures))
+}
 
-  verdict = standard_mass.verdict(sample)
-  Figures {
+fn row_of(figures: CategoryFigures) -> Row {
+  CategoryFigures { category, count, mean_kg, required, verdict } = figures
+  Row {
     category,
-    count: sample.count,
-    mean_kg: sample.mean_kg(),
-    required: standard_mass.required_size(sample),
+    count,
+    mean_kg,
+    required,
     still_needed: if verdict is :refused(more) { more } else { 0 },
     standard_mass_kg: if verdict is :published(kg) { some(kg) } else { none },
   }
 }
 
-pub fn all_figures(state: State) -> List<Figures> {
-  claim result.size == Category.all.size
-  claim every at, category in Category.all { result[at].describe(category, state.sample(category)) }
-
-  Category.all.map(category => figures_of(category, state.sample(category)))
-}
-
-data Categories is Json { categories: List<Figures> }
+data Categories is Json { categories: List<Row> }
 
 fn list(_: Anyone, request: Request) -> Categories {
   refuse_unknown_parameters(request)
-  Categories { categories: database.read(request, state => all_figures(state)) }
+  Categories { categories: database.read(request, state => all_rows(state)) }
 }
 
 fn download(_: Anyone, request: Request) -> http.Response {
   refuse_unknown_parameters(request)
   var sheet = csv.Writer.for_people(',')
-  sheet.write_header<Figures>()
-  for figures in database.read(request, state => all_figures(state)) {
-    sheet.write_record(figures) catch e { panic("figures always fit a sheet: {e}") }
+  sheet.write_header<Row>()
+  for row in database.read(request, state => all_rows(state)) {
+    sheet.write_record(row) catch e { panic("figures always fit a sheet: {e}") }
   }
 
   sheets.download("standard-masses.csv", sheet)
 }
 
-data Published is Json { category: Category, standard_mass_kg: Int }
+// Answers with a category's or a mix's verdict, in the body that `published` or `refused` builds.
+// A refusal has a status of its own, so that a program which loads the mass can't overlook it.
+inline fn verdict_reply<Mass: Json, Refusal: Json>(
+  verdict: Verdict,
+  published: fn(Int) -> Mass,
+  refused: fn(Str, Str, Int) -> Refusal,
+) -> http.Response {
+  match verdict {
+    :published(kg) => http.json_of(200, published(kg))
+    :refused(still_needed) => {
+      missing = still_needed.with_noun("more weighing", "more weighings")
+      message = "The sample is too small. It needs {missing}."
+      http.json(409, json.encode(refused("sample_too_small", message, still_needed)))
+    }
+  }
+}
+
+data CategoryMass is Json { category: Category, standard_mass_kg: Int }
 data CategoryRefusal is Json { error: Text, message: Text, still_needed: Int }
 
 fn show_standard_mass(_: Anyone, request: Request, name: Str) -> http.Response {
@@ -111,32 +163,24 @@ fn show_standard_mass(_: Anyone, request: Request, name: Str) -> http.Response {
   database.read(request, state => mass_reply(state, category))
 }
 
-// A refusal has a status of its own, so that a program which loads the mass can't overlook it.
 fn mass_reply(state: State, category: Category) -> http.Response {
   spec verdict = standard_mass.verdict(state.sample(category))
   claim result.status == if verdict is :published(_) { 200 } else { 409 }
 
   // The body that's written has that verdict's mass, or its number of weighings still needed.
   claim match verdict {
-    :published(kg) => last http.json_of<Published>(_, body) returned _
+    :published(kg) => last http.json_of<CategoryMass>(_, body) returned _
       and body.category == category
       and body.standard_mass_kg == kg
     :refused(more) =>
       last json.encode<CategoryRefusal>(body) returned _ and body.still_needed == more
   }
 
-  Figures { still_needed, standard_mass_kg, .. } = figures_of(category, state.sample(category))
-  if standard_mass_kg is some(kg) {
-    return http.json_of(200, Published { category, standard_mass_kg: kg })
-  }
-
-  message = refusal_message(still_needed)
-  http.json(409, json.encode(CategoryRefusal { error: "sample_too_small", message, still_needed }))
-}
-
-fn refusal_message(still_needed: Int) -> Text {
-  missing = still_needed.with_noun("more weighing", "more weighings")
-  "The sample is too small. It needs {missing}."
+  verdict_reply(
+    figures_of(category, state.sample(category)).verdict,
+    kg => CategoryMass { category, standard_mass_kg: kg },
+    (code, message, still_needed) => CategoryRefusal { error: code, message, still_needed },
+  )
 }
 
 pub data AdultFigures { male_percent: Percent, mean_kg: MeanKg?, verdict: Verdict }
@@ -177,7 +221,6 @@ fn show_adult_mass(_: Anyone, request: Request, query: MixQuery) -> http.Respons
   database.read(request, state => adult_reply(adult_figures(state, query.male_percent)))
 }
 
-// As for a category, a refusal has a status of its own.
 fn adult_reply(figures: AdultFigures) -> http.Response {
   claim result.status == if figures.verdict is :published(_) { 200 } else { 409 }
   claim match figures.verdict {
@@ -192,14 +235,15 @@ fn adult_reply(figures: AdultFigures) -> http.Response {
   }
 
   AdultFigures { male_percent, mean_kg, verdict } = figures
-  match verdict {
-    :published(kg) => http.json_of(200, AdultMass { male_percent, mean_kg, standard_mass_kg: kg })
-    :refused(still_needed) => http.json(409, json.encode(AdultRefusal {
-      error: "sample_too_small",
-      message: refusal_message(still_needed),
+  verdict_reply(
+    verdict,
+    kg => AdultMass { male_percent, mean_kg, standard_mass_kg: kg },
+    (code, message, still_needed) => AdultRefusal {
+      error: code,
+      message,
       male_percent,
       mean_kg,
       still_needed,
-    }))
-  }
+    },
+  )
 }
