@@ -176,8 +176,7 @@ counted weighing while a look-alike has one.
 - That a refused upload or withdrawal changes nothing, and that no withdrawal is refused for its
   time or for an upload. The longest take minutes, so run `slow/withdrawals.py` for those by hand.
 
-src/dashboard.js and src/report.js, which send the forms and refresh the pages, are tested against
-the built server in a small stand-in for a browser. That needs Node, and test/dashboard.sh is
+src/pages.js, which sends the forms and refreshes the pages, is tested against the built server in a small stand-in for a browser. That needs Node, and test/dashboard.sh is
 skipped without it.
 
 **Not tested:** the pages in a real browser, and the 409 for a category that has reached 100 million

@@ -15,8 +15,9 @@ import ./upload_report { RejectedLine, Report }
 
 const javascript: Literal = "text/javascript; charset=utf-8"
 const style: Html = embed "style.html"
-const dashboard_script: Literal = embed "dashboard.js"
-const report_script: Literal = embed "report.js"
+
+// Each page loads this from an address of its own.
+const script: Literal = embed "pages.js"
 
 // The percentage of men on most flights, and on charters.
 const usual_mixes: List<Percent> = [80, 50]
@@ -24,8 +25,8 @@ const usual_mixes: List<Percent> = [80, 50]
 pub fn add_routes(edit router: http.Router<Text>) {
   router.read("GET /", show_dashboard)
   router.read("GET /reports/:id", show_report)
-  router.read("GET /dashboard.js", (_: Anyone) => http.asset(javascript, dashboard_script))
-  router.read("GET /report.js", (_: Anyone) => http.asset(javascript, report_script))
+  router.read("GET /dashboard.js", (_: Anyone) => http.asset(javascript, script))
+  router.read("GET /report.js", (_: Anyone) => http.asset(javascript, script))
   router.stream("GET /events", watch)
 }
 

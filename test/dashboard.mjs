@@ -43,21 +43,28 @@ function messages(tab) {
   return statuses.map(it => it.textContent).filter(text => text !== "");
 }
 
-// Fills in the form and sends it. Returns once the script has said how that went.
-async function submit(tab, log, changes = {}) {
-  const values = {
-    "Scale log": new File([log], "gate.csv"),
-    "Station": "osl",
-    "Season": "winter",
-    "Route type": "charter",
-    "Your token": ` ${token} `,
-    ...changes,
-  };
-  for (const [label, value] of Object.entries(values)) field(tab, label).value = value;
+// Fills in the page's form by its labels, with a lead's token unless `values` has another, and presses
+// its button. Returns a promise that the script has said how that went.
+function sendForm(tab, values) {
+  for (const [label, value] of Object.entries({ "Your token": ` ${token} `, ...values })) {
+    field(tab, label).value = value;
+  }
 
   const event = new Event("submit", { cancelable: true });
   const sent = all(tab.document, "form")[0].listeners.submit(event);
   assert.ok(event.defaultPrevented, "the browser would send the form too, without the token");
+  return sent;
+}
+
+// Uploads a log from the dashboard.
+async function submit(tab, log, changes = {}) {
+  const sent = sendForm(tab, {
+    "Scale log": new File([log], "gate.csv"),
+    "Station": "osl",
+    "Season": "winter",
+    "Route type": "charter",
+    ...changes,
+  });
   assert.equal(messages(tab)[0], "Uploading…");
   await sent;
 }
@@ -68,15 +75,10 @@ function openNewestReport(dashboard) {
   return openTab(new URL(href, dashboard.href).href);
 }
 
-// Fills in the form on an upload's page and sends it, giving this answer if asked to confirm.
-async function withdraw(tab, reason, { confirms = true, as = ` ${token} ` } = {}) {
-  field(tab, "Reason").value = reason;
-  field(tab, "Your token").value = as;
+// Withdraws an upload from its page, giving this answer if asked to confirm.
+async function withdraw(tab, reason, { confirms = true, ...changes } = {}) {
   tab.confirm = () => confirms;
-  const event = new Event("submit", { cancelable: true });
-  const sent = all(tab.document, "form")[0].listeners.submit(event);
-  assert.ok(event.defaultPrevented, "the browser would send the form too, without the token");
-  await sent;
+  await sendForm(tab, { "Reason": reason, ...changes });
 }
 
 const man = number => `G1,${number},M,80.0\n`;
@@ -255,7 +257,7 @@ const scenes = {
     assert.equal(field(page, "Your token").attributes.name, undefined);
     await withdraw(page, "Faulty", { confirms: false });
     assert.deepEqual(messages(page), []);
-    await withdraw(page, "Faulty", { as: "a-long-token-for-eve" });
+    await withdraw(page, "Faulty", { "Your token": "a-long-token-for-eve" });
     assert.deepEqual(messages(page), ["That isn't a survey lead's token."]);
     await withdraw(page, "  ");
     assert.deepEqual(messages(page), ["The withdrawal failed: reason must have 1 to 500 characters"]);

@@ -1,4 +1,4 @@
-// The dashboard and each upload's page. test/dashboard.mjs runs their scripts.
+// The dashboard and each upload's page. test/dashboard.mjs runs their script.
 import server/scenarios { anonymous }
 import ../fixtures { header }
 import ../main { with_server }
@@ -65,15 +65,21 @@ test "an open dashboard is told of each upload, and is otherwise left alone" {
   })
 }
 
-// test/dashboard.sh runs the scripts, but only where Node is installed.
+// test/dashboard.sh runs the script, but only where Node is installed.
 test "each element that a script looks up is on its page, once" {
   with_server(() => {
-    paths = each(("/", "/dashboard.js"), ("/reports/{upload_id("")}", "/report.js"))
-    page = anonymous().get(paths.0).body
-    script = anonymous().get(paths.1).body
-    lookups = script.split_text(`getElementById("`).list()
-    expect lookups.size > 1 and lookups.size == script.count("getElementById") + 1
-    for lookup in lookups[1..] { expect page.count(" id=\"{lookup.cut('"').0}\"") == 1 }
+    (page_path, script_path, own_part) =
+      each(("/", "/dashboard.js", 1), ("/reports/{upload_id("")}", "/report.js", 2))
+    page = anonymous().get(page_path).body
+
+    // The script has a part that both pages use, and then one for each.
+    parts = anonymous().get(script_path).body.split_text("\n// --- ").list()
+    expect parts.size == 3
+    for part in [parts[0], parts[own_part]] {
+      lookups = part.split_text(`getElementById("`).list()
+      expect lookups.size > 1 and lookups.size == part.count("getElementById") + 1
+      for lookup in lookups[1..] { expect page.count(" id=\"{lookup.cut('"').0}\"") == 1 }
+    }
   })
 }
 
