@@ -1,5 +1,5 @@
-// What a scale's log means, as README.md gives it. Only claims use this, and it calls none of the
-// parser's code, so that one slip can't change both.
+// What a scale's log means, as README.md and NOTES.md give it. Only claims use this, and it calls
+// none of the parser's code, so that one slip can't change both.
 part of scale_log
 
 // The header is the first line that isn't blank.

@@ -2,7 +2,7 @@
 import ./sample { Sample }
 
 // A few weighings that happen to agree show almost no deviation, and the formula would then ask for
-// no more of them. See NOTES.md.
+// no more of them. See "When a sample is large enough" in README.md.
 const least_sample = 30
 
 // The normal distribution's 1.96 for 95% confidence, divided by the allowed error of 0.01.
