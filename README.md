@@ -210,7 +210,14 @@ million weighings. A withdrawal that runs out of memory was only tried by hand.
 toward that, so two logs of 10,000 readings get 413 if they're joined with both their headers.
 
 **Rejected lines are public,** with any extra columns, such as a passenger's name or seat. So are
-the leads' names, and their reasons for withdrawing.
+the leads' names, and their reasons for withdrawing. Nobody can take a rejected line down, even by
+withdrawing its upload.
+
+**A column that gives the unit is ignored,** like any other extra column. So `U,1,M,176.0,lb` counts
+as 176 kg.
+
+**A cell can't have a line break, even in quotes.** Each line is read by itself. So if a line of a
+note looks like a reading, it's counted, and the real reading with that number is then a clash.
 
 ### Scales' names
 **A log that's sent under a new scale name is counted again,** unless the names are *look-alikes*:
@@ -240,6 +247,9 @@ million, as when a growing log was sent 730 times. It takes about twice as long 
 upkeep makes it begin again. Reading goes on meanwhile, with the figures from before, and other
 withdrawals wait. An upload waits for up to 20 seconds, and then gets 503 with nothing saved.
 
+**Repeats and clashes are kept in memory, and can fill it.** With `STET_MEMORY=300M`, about 120
+copies of a 20,000-line log do. Uploads then get 503, and so can a withdrawal, but nothing is lost.
+
 **Lack of memory can refuse a withdrawal,** usually with 507 `over_memory`, and nothing is then
 changed. The data and the work have to fit in three quarters of `STET_MEMORY`, which is the
 machine's memory unless it's set. The work takes about 200 bytes for each of those later lines, or
@@ -247,11 +257,15 @@ machine's memory unless it's set. The work takes about 200 bytes for each of tho
 server with a higher limit, as in `STET_MEMORY=8G`, and withdraw again. If there's no more memory to
 give, first withdraw the later copies of the log, newest first, and send the newest again afterward.
 
+**A data file that's cut short after a crash loses acknowledged uploads.** The server starts with
+what's left, and only says so in its log. After a clean stop, it refuses to start on such a file.
+
 ### Older data
 **Uploads from before this program had withdrawals** can be withdrawn too. But their repeats and
 rejected lines weren't kept in full, so those stay as recorded and are never judged again. If you
 withdraw an upload that such a log repeated or clashed with, **send that log again** to have its
-readings counted.
+readings counted. If a newer upload clashed with the same numbers, its lines take them first, so
+withdraw that one too.
 
 **Look-alikes that were both counted before this program refused them** stay counted, and both can
 still be used.
