@@ -28,24 +28,18 @@
     goes on meanwhile.
 
 ## Other rules
-- All standing uploads make up one survey, with one standard mass for each category, whatever their
-  stations, seasons and route types.
-- Anyone who may read sees the leads' names, their reasons for withdrawing, and the text of rejected
-  lines, with any extra columns, such as a passenger's name or seat.
+These are the ones that neither SPEC.md nor README.md gives.
+
 - The deviation is the sample's, with n − 1. The size that's required is worked out again at each
   upload and withdrawal, so it can rise or fall, and a published mass can change or be refused again.
 - The mean is shown to the nearest 0.01 kg, but the standard mass comes from the exact mean. So a
   mean that's shown as 80.00 can be published as 81.
-- A refused mix still shows its mean, as a refused category does. It has none while a category with
-  a share in it has no weighings.
 - A reading is known by its scale and number alone, whatever station it's uploaded under. Case and
   surrounding spaces in a scale's name don't matter, and nor do zeros before a number.
 - A rejected line, even one that's only rejected as cut short, never makes a look-alike of a name.
   Names that are all zeros, such as 0 and 00, are look-alikes.
 - If older data has two look-alikes and all of one's weighings are withdrawn, that name is refused
   from then on, as a new one would be.
-- If a scale and number come again with another category or mass, the first stands and the later
-  one is rejected. The rest of its log is counted.
 - When a weighing's upload is withdrawn, the next standing line with its scale and number takes its
   place. So the weighing is only `kept` if that line agrees with it, even if a later one does.
 - Stopping the server cuts short a withdrawal that needs over about 8 more seconds. Its caller gets
@@ -55,9 +49,7 @@
 - A rejected line doesn't use up its number, so a corrected log is counted. The line stays on its
   upload's list, and is listed again under each upload that has it. Only a line that was rejected as
   `number_taken` can leave a list, when a withdrawal has it judged again.
-- A line that can't be read is rejected by itself, and the rest of its log is counted, unless it
-  seems to hold a header. That includes a mass with no decimal, which might be in tenths or cut
-  short. A cell can't have a line break.
+- A mass with no decimal is rejected, as it might be in tenths or cut short.
 - A mass may have a sign, and needs no digit before its point. So .5 is 0.5 kg, and -0.5 is rejected
   as too light.
 - If a log's last column is the scale, the reading or the category, its last line is rejected unless
@@ -67,8 +59,6 @@
 - An implausible reading isn't a valid one, so it refuses its log if it has `mass_kg` in it.
 - A rejected line's first 500 bytes are shown, and a file name's first 255.
 - A header may have up to 1,000 columns.
-- A log with a bad header, a bad form or too many readings is refused whole, and isn't recorded.
-- A form is bad if it has anything besides its three fields and one file, as that could be a log.
 - While a page is sending an upload or a withdrawal, pressing its button again does nothing. After
   any answer or failure, the form works again.
 - A dashboard that loses its server, or hears nothing from it for 45 seconds, says that its figures

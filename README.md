@@ -97,6 +97,7 @@ the weighing. `mass_kg` always has one decimal, as in 82.0.
 A line is rejected if it can't be read or its mass isn't plausible. If its scale and number were
 already counted with the same category and mass, it's a *repeat*. If they were counted with another,
 it's a *clash*, and is rejected as `number_taken`. The rest of the log is counted either way.
+A log that's refused whole, as for a bad header or a bad form, isn't recorded at all.
 
 ### One mass for all adults
 `GET /adult-mass` is for a load sheet that only knows that a passenger is an adult. `male_percent`
