@@ -144,10 +144,10 @@ The proofs take Stet's data store and its CSV library to work as they say.
   to hold another log's header (see "Joined logs"), and over 20,000 lines below the header that
   aren't blank.
 - **An upload counts only its own file.** It isn't accepted with a second file or an unknown field.
-- **No reading is lost or counted twice.** Each line is counted, is a repeat, or is listed as
-  rejected. A new weighing is the log's first valid reading with a scale and number that hadn't been
-  counted. A valid reading is only rejected if it's a clash, or may have been cut short. Counting
-  the same readings again moves no figure. Repeats and clashes are saved for a withdrawal to judge.
+- **Every line is accounted for.** Each one is counted, is a repeat, or is listed as rejected. A new
+  weighing is the log's first valid reading with a scale and number that hadn't been counted. A
+  valid reading is only rejected if it's a clash, or may have been cut short. Counting the same
+  readings again moves no figure. Repeats and clashes are saved for a withdrawal to judge.
 - **A withdrawal hands each number on.** Each scale and number that was counted under the upload
   goes to the earliest saved line of another upload that has it, or is free if there's none. The
   other saved lines with it are then listed as clashes just if their category or mass differs. No
@@ -211,8 +211,8 @@ million weighings. A withdrawal that runs out of memory was only tried by hand.
 toward that, so two logs of 10,000 readings get 413 if they're joined with both their headers.
 
 **Rejected lines are public,** with any extra columns, such as a passenger's name or seat. So are
-the leads' names, and their reasons for withdrawing. Nobody can take a rejected line down, even by
-withdrawing its upload.
+the leads' names, and their reasons for withdrawing. No route deletes a rejected line, and it's
+still shown once its upload is withdrawn.
 
 **A column that gives the unit is ignored,** like any other extra column. So `U,1,M,176.0,lb` counts
 as 176 kg.
